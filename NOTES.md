@@ -1,0 +1,16 @@
+# Notes
+
+## Open questions
+- SPEC.md refuses a range that is backwards or empty, without saying whether that covers the range
+  of a query. Here it does, since "no clashes" would be a dangerous answer to a booking whose dates
+  were swapped.
+
+## Rules that must always hold
+1. A query finds every entry that matches and no other, just as checking each one in turn would.
+2. Answers are sorted by lower end.
+3. An entry stays until it is removed, and removing it touches no other, even one with the same
+   range. So removing an entry just inserted restores all earlier answers.
+4. A range is refused exactly when its ends show it to be backwards or empty, and a refusal changes
+   nothing.
+5. No order of insertions and removals makes the tree slow. Each takes logarithmic time, and a query
+   takes that for each result, plus one descent.
