@@ -3,8 +3,49 @@
 
 pub module
 
+import ./avl
 import ./ends
+import ./entry
 
 pub type End<K> = ends.End<K>
 pub type Range<K> = ends.Range<K>
 pub type InvalidRange = ends.InvalidRange
+pub type Entry<K: Owned, V: Owned> = entry.Entry<K, V>
+pub type Handle<K: Owned> = entry.Handle<K>
+
+// Values of type V, under ranges whose endpoints are of type K.
+//
+// The tree doesn't store its ordering, so pass the same `before` to every call. It has to be a
+// strict weak order, as `(a, b) => a < b` is for anything but a float that's NaN.
+pub type IntervalTree<K: Owned + Copy, V: Owned> {
+  root: avl.Tree<K, V>,
+  next_serial: Int,
+  pub readonly size: Size,
+}
+
+pub fn IntervalTree.new() -> IntervalTree<K, V> {
+  IntervalTree { root: none, next_serial: 0, size: 0 }
+}
+
+// Stores a value under a range, and returns a handle that this tree has never returned before.
+pub fn IntervalTree.insert(
+  edit self,
+  take range: Range<K>,
+  take value: V,
+  before: fn(K, K) -> Bool,
+) -> Handle<K> fails InvalidRange {
+  ends.check(range, before)
+  added = Entry.new(range, value, @next_serial)
+  handle = added.handle()
+  avl.insert(edit @root, added, before)
+  @next_serial += 1
+  @size += 1
+  handle
+}
+
+// All the entries, sorted by lower end. Those that tie are in the order they were inserted.
+pub fn IntervalTree.entries(self) -> List<read Entry<K, V>> {
+  var found = List<read Entry<K, V>>()
+  avl.collect_all(@root, edit found)
+  found
+}
