@@ -1,5 +1,6 @@
-// An AVL tree of entries, sorted by lower end and then by age.
-import ./ends { starts_before }
+// An AVL tree of entries, sorted by lower end and then by age. Each node records the last upper end
+// in its subtree, which lets a query skip subtrees that end too early.
+import ./ends { End, Range, ends_before, reaches, starts_before }
 import ./entry { Entry }
 
 internal type Tree<K: Owned + Copy, V: Owned> = Box<Node<K, V>>?
@@ -9,6 +10,7 @@ internal type Node<K: Owned + Copy, V: Owned> {
   left: Tree<K, V> = none,
   right: Tree<K, V> = none,
   height: Int = 1,
+  last_upper: End<K>,
 }
 
 // Adds an entry that's newer than all the others, so it goes after any that it ties with.
@@ -18,7 +20,7 @@ internal fn insert<K: Owned + Copy, V: Owned>(
   before: fn(K, K) -> Bool,
 ) {
   edit node = tree else {
-    tree = Box.of(Node { entry })
+    tree = Box.of(Node { last_upper: entry.range.upper, entry })
     return
   }
 
@@ -28,7 +30,7 @@ internal fn insert<K: Owned + Copy, V: Owned>(
     insert(edit node.right, entry, before)
   }
 
-  rebalance(edit node)
+  rebalance(edit node, before)
 }
 
 // Adds every entry to `found`, in order.
@@ -44,47 +46,79 @@ internal fn collect_all<K: Owned + Copy, V: Owned>(
   collect_all(node.right, edit found)
 }
 
+// Adds the entries that overlap `query` to `found`, in order.
+//
+// A subtree that isn't skipped has an entry that ends late enough. Either that entry is a result,
+// or it starts too late, and then so does everything after it. So all but one descent lead to a
+// result.
+internal fn collect_overlapping<K: Owned + Copy, V: Owned>(
+  tree: Tree<K, V>,
+  query: Range<K>,
+  before: fn(K, K) -> Bool,
+  edit found: List<read Entry<K, V>>,
+) {
+  from tree
+
+  node = tree else return
+  if not reaches(node.last_upper, query.lower, before) { return }
+  collect_overlapping(node.left, query, before, edit found)
+  if not reaches(query.upper, node.entry.range.lower, before) { return }
+  if reaches(node.entry.range.upper, query.lower, before) { found.push(node.entry) }
+  collect_overlapping(node.right, query, before, edit found)
+}
+
 fn height<K: Owned + Copy, V: Owned>(tree: Tree<K, V>) -> Int { tree?.height else 0 }
 
 // Repairs a node after one of its subtrees has changed, in height by at most one.
-fn rebalance<K: Owned + Copy, V: Owned>(edit node: Box<Node<K, V>>) {
+fn rebalance<K: Owned + Copy, V: Owned>(edit node: Box<Node<K, V>>, before: fn(K, K) -> Bool) {
   lean = height(node.right) - height(node.left)
   if lean < -1 {
     if edit node.left is some(left) and height(left.right) > height(left.left) {
-      rotate_left(edit left)
+      rotate_left(edit left, before)
     }
 
-    rotate_right(edit node)
+    rotate_right(edit node, before)
   } else if lean > 1 {
     if edit node.right is some(right) and height(right.left) > height(right.right) {
-      rotate_right(edit right)
+      rotate_right(edit right, before)
     }
 
-    rotate_left(edit node)
+    rotate_left(edit node, before)
   } else {
-    node.refresh()
+    node.refresh(before)
   }
 }
 
 // Lifts a node's right child into its place.
-fn rotate_left<K: Owned + Copy, V: Owned>(edit node: Box<Node<K, V>>) {
+fn rotate_left<K: Owned + Copy, V: Owned>(edit node: Box<Node<K, V>>, before: fn(K, K) -> Bool) {
   var child = node.right.take() else panic("the taller side has a node")
   node.right = child.left.take()
-  node.refresh()
+  node.refresh(before)
   lowered = replace(edit node, child)
   node.left = lowered
-  node.refresh()
+  node.refresh(before)
 }
 
 // Lifts a node's left child into its place.
-fn rotate_right<K: Owned + Copy, V: Owned>(edit node: Box<Node<K, V>>) {
+fn rotate_right<K: Owned + Copy, V: Owned>(edit node: Box<Node<K, V>>, before: fn(K, K) -> Bool) {
   var child = node.left.take() else panic("the taller side has a node")
   node.left = child.right.take()
-  node.refresh()
+  node.refresh(before)
   lowered = replace(edit node, child)
   node.right = lowered
-  node.refresh()
+  node.refresh(before)
 }
 
 // Works out what a node records about its subtrees.
-fn Node.refresh(edit self) { @height = 1 + max(height(@left), height(@right)) }
+fn Node.refresh(edit self, before: fn(K, K) -> Bool) {
+  @height = 1 + max(height(@left), height(@right))
+
+  // The ends are borrowed, so that only the last of them is copied.
+  var last: read End<K> = @entry.range.upper
+  if @left is some(left) and ends_before(last, left.last_upper, before) { last = left.last_upper }
+  if @right is some(right) and ends_before(last, right.last_upper, before) {
+    last = right.last_upper
+  }
+
+  @last_upper = last
+}

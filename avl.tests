@@ -1,5 +1,5 @@
 import ./ends { Range }
-import ./number_line { ascending }
+import ./number_line { ascending, last_step }
 
 // Checks every node against what's really below it, and returns the tree's height.
 fn checked_height(tree: Tree<Int, Int>) -> Int {
@@ -8,19 +8,26 @@ fn checked_height(tree: Tree<Int, Int>) -> Int {
   right = checked_height(node.right)
   expect (left - right).abs() <= 1
   expect node.height == 1 + max(left, right)
+  last = entries_of(tree).map(entry => last_step(entry.range.upper)).max()
+  expect last_step(node.last_upper) == last
   node.height
 }
 
-test "the tree stays balanced and sorted as it grows" (starts: List<u8>) {
+fn entries_of(tree: Tree<Int, Int>) -> List<read Entry<Int, Int>> {
+  var found = List<read Entry<Int, Int>>()
+  collect_all(tree, edit found)
+  found
+}
+
+test "the tree stays balanced and sorted as it grows" (spans: List<(u8, u8)>) {
   var tree: Tree<Int, Int> = none
-  for serial, start in starts {
-    insert(edit tree, Entry.new(Range<Int>.closed(start, 300), Int(start), serial), ascending)
+  for serial, (start, length) in spans {
+    range = Range<Int>.closed(start, Int(start) + length)
+    insert(edit tree, Entry.new(range, Int(start), serial), ascending)
     _ = checked_height(tree)
   }
 
-  var found = List<read Entry<Int, Int>>()
-  collect_all(tree, edit found)
-  expect found.map(entry => entry.value) == starts.sorted().map(Int)
+  expect entries_of(tree).map(entry => entry.value) == spans.map(span => Int(span.0)).sorted()
 }
 
 test "sorted, reversed and equal ranges fill every level" {

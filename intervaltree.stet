@@ -49,3 +49,26 @@ pub fn IntervalTree.entries(self) -> List<read Entry<K, V>> {
   avl.collect_all(@root, edit found)
   found
 }
+
+// The entries whose ranges overlap `query`, in the same order as `entries`.
+pub fn IntervalTree.overlapping(
+  self,
+  query: Range<K>,
+  before: fn(K, K) -> Bool,
+) -> List<read Entry<K, V>> fails InvalidRange {
+  from self
+
+  ends.check(query, before)
+  var found = List<read Entry<K, V>>()
+  avl.collect_overlapping(@root, query, before, edit found)
+  found
+}
+
+// The entries whose ranges include `point`, in the same order as `entries`.
+pub fn IntervalTree.covering(self, point: K, before: fn(K, K) -> Bool) -> List<read Entry<K, V>> {
+  from self
+
+  var found = List<read Entry<K, V>>()
+  avl.collect_overlapping(@root, Range.closed(point, point), before, edit found)
+  found
+}

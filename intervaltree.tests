@@ -1,4 +1,4 @@
-import ./number_line { ascending }
+import ./number_line { ascending, ends_below, first_step, has_a_step, includes, share_a_step }
 
 fn values<K: Owned, V: Owned + Copy>(entries: [read Entry<K, V>]) -> List<V> {
   entries.map(found => found.value)
@@ -30,4 +30,87 @@ test "a refused range changes nothing" {
   expect tree.insert(Range.closed(2, 1), "lost", ascending) fails :backwards
   expect tree.insert(Range.half_open(1, 1), "lost", ascending) fails :empty
   expect tree == earlier
+}
+
+test "ranges that meet overlap only if both include the meeting point" {
+  var tree = IntervalTree<Int, Text>.new()
+  _ = tree.insert(Range.closed(1, 3), "closed", ascending)
+  _ = tree.insert(Range.open(1, 3), "open", ascending)
+  expect values(tree.overlapping(Range.closed(3, 4), ascending)) == ["closed"]
+  expect tree.overlapping(Range.open(3, 4), ascending).is_empty()
+  expect values(tree.covering(1, ascending)) == ["closed"]
+  expect values(tree.covering(2, ascending)) == ["closed", "open"]
+}
+
+test "the open range between neighboring integers covers no point, but overlaps others" {
+  var tree = IntervalTree<Int, Text>.new()
+  _ = tree.insert(Range.open(1, 2), "gap", ascending)
+  expect tree.covering(each(0..4), ascending).is_empty()
+  expect values(tree.overlapping(Range.open(1, 2), ascending)) == ["gap"]
+}
+
+test "a backwards or empty query is refused, even by an empty tree" {
+  tree = IntervalTree<Int, Text>.new()
+  expect tree.overlapping(Range.closed(2, 1), ascending) fails :backwards
+  expect tree.overlapping(Range.open(1, 1), ascending) fails :empty
+}
+
+test "an unbounded end is beyond the least and the greatest endpoints" {
+  least = Int.min_value()
+  greatest = Int.max_value()
+  var tree = IntervalTree<Int, Text>.new()
+  _ = tree.insert(Range { lower: :open(greatest), upper: :unbounded }, "above", ascending)
+  _ = tree.insert(Range.closed(least, greatest), "every Int", ascending)
+  _ = tree.insert(Range { lower: :unbounded, upper: :open(least) }, "below", ascending)
+  expect values(tree.covering(each(least, greatest), ascending)) == ["every Int"]
+
+  everything = Range<Int> { lower: :unbounded, upper: :unbounded }
+  expect values(tree.overlapping(everything, ascending)) == ["below", "every Int", "above"]
+}
+
+fn ignoring_case(a: Text, b: Text) -> Bool { a.lower_ascii() < b.lower_ascii() }
+
+test "endpoints that the ordering can't tell apart are at the same place" {
+  var tree = IntervalTree<Text, Int>.new()
+  _ = tree.insert(Range.half_open("a", "M"), 1, ignoring_case)
+  _ = tree.insert(Range.closed("m", "Z"), 2, ignoring_case)
+  expect values(tree.covering(each("m", "M", "z"), ignoring_case)) == [2]
+  expect values(tree.covering("Kite", ignoring_case)) == [1]
+  expect tree.insert(Range.open("Q", "q"), 3, ignoring_case) fails :empty
+}
+
+// The model is a list of these in the order they were inserted, which is searched from end to end.
+data Row { range: Range<Int>, value: Int }
+
+fn rows_of(entries: [read Entry<Int, Int>]) -> List<Row> {
+  entries.map(found => Row { range: found.range, value: found.value })
+}
+
+// Tries every point and every range, from below the endpoint 0 to beyond the endpoint 5.
+fn expect_same_answers(tree: IntervalTree<Int, Int>, model: [Row]) {
+  rows = model.sorted_by(row => first_step(row.range.lower))
+  expect tree.size == rows.size and rows_of(tree.entries()) == rows
+  for point in -1..7 {
+    expect rows_of(tree.covering(point, ascending))
+      == rows.filter(row => includes(row.range, point))
+  }
+
+  for query in ranges_below(7).filter(has_a_step) {
+    expected = rows.filter(row => share_a_step(row.range, query))
+    expect rows_of(tree.overlapping(query, ascending)) == expected
+  }
+}
+
+fn ranges_below(count: Int) -> List<Range<Int>> {
+  ends_below(count).flat_map(lower => ends_below(count).map(upper => Range { lower, upper }))
+}
+
+test "a tree of every small range answers as a list does" {
+  var tree = IntervalTree<Int, Int>.new(), model = List<Row>()
+  for value, range in ranges_below(6).filter(has_a_step) {
+    _ = tree.insert(range, value, ascending)
+    model.push(Row { range, value })
+  }
+
+  expect_same_answers(tree, model)
 }

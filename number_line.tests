@@ -28,6 +28,14 @@ pub fn last_step(upper: End<Int>) -> Int {
 
 pub fn has_a_step(range: Range<Int>) -> Bool { first_step(range.lower) <= last_step(range.upper) }
 
+pub fn includes(range: Range<Int>, point: Int) -> Bool {
+  first_step(range.lower) <= 2 * point <= last_step(range.upper)
+}
+
+pub fn share_a_step(a: Range<Int>, b: Range<Int>) -> Bool {
+  max(first_step(a.lower), first_step(b.lower)) <= min(last_step(a.upper), last_step(b.upper))
+}
+
 // Every end whose endpoint is from 0 up to, but not including, `count`.
 pub fn ends_below(count: Int) -> List<End<Int>> {
   var all: List<End<Int>> = [:unbounded]
