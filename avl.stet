@@ -1,7 +1,7 @@
 // An AVL tree of entries, sorted by lower end and then by age. Each node records the last upper end
 // in its subtree, which lets a query skip subtrees that end too early.
 import ./ends { End, Range, ends_before, reaches, starts_before }
-import ./entry { Entry }
+import ./entry { Entry, Handle }
 
 internal type Tree<K: Owned + Copy, V: Owned> = Box<Node<K, V>>?
 
@@ -31,6 +31,44 @@ internal fn insert<K: Owned + Copy, V: Owned>(
   }
 
   rebalance(edit node, before)
+}
+
+// Takes out the handle's entry. If there's none, the tree is left just as it was.
+internal fn remove<K: Owned + Copy, V: Owned>(
+  edit tree: Tree<K, V>,
+  handle: Handle<K>,
+  before: fn(K, K) -> Bool,
+) -> Entry<K, V>? {
+  edit node = tree else return none
+  removed = match handle.side_of(node.entry, before) {
+    :left => try remove(edit node.left, handle, before)
+    :right => try remove(edit node.right, handle, before)
+    :here => {
+      next = remove_first(edit node.right, before) else return unlink_root(edit tree)
+      replace(edit node.entry, next)
+    }
+  }
+
+  rebalance(edit node, before)
+  removed
+}
+
+fn remove_first<K: Owned + Copy, V: Owned>(
+  edit tree: Tree<K, V>,
+  before: fn(K, K) -> Bool,
+) -> Entry<K, V>? {
+  edit node = tree else return none
+  first = remove_first(edit node.left, before) else return unlink_root(edit tree)
+  rebalance(edit node, before)
+  first
+}
+
+// Takes out a root that has at most one child, which then takes its place.
+fn unlink_root<K: Owned + Copy, V: Owned>(edit tree: Tree<K, V>) -> Entry<K, V>? {
+  root = try tree.take()
+  Node { entry, left, right, .. } = take root.value
+  tree = if left is none { right } else { left }
+  entry
 }
 
 // Adds every entry to `found`, in order.

@@ -1,3 +1,4 @@
+import random
 import ./ends { Range }
 import ./number_line { ascending, last_step }
 
@@ -28,6 +29,23 @@ test "the tree stays balanced and sorted as it grows" (spans: List<(u8, u8)>) {
   }
 
   expect entries_of(tree).map(entry => entry.value) == spans.map(span => Int(span.0)).sorted()
+}
+
+test "the tree stays balanced as it shrinks" (seed: u32) {
+  var rng = random.new(Int(seed)), tree: Tree<Int, Int> = none
+  for n in 0..60 {
+    start = rng.below(20)
+    insert(edit tree, Entry.new(Range<Int>.closed(start, start + rng.below(50)), n, n), ascending)
+  }
+
+  var doomed = entries_of(tree).map(entry => (entry.handle(), entry.value))
+  rng.shuffle(edit doomed)
+  for (handle, value) in doomed {
+    expect remove(edit tree, handle, ascending)?.value == value
+    _ = checked_height(tree)
+  }
+
+  expect tree is none
 }
 
 test "sorted, reversed and equal ranges fill every level" {

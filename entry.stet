@@ -22,3 +22,18 @@ internal fn Entry.new(take range: Range<K>, take value: V, serial: Int) -> Entry
 pub fn Entry.handle<K: Owned + Copy, V: Owned>(self) -> Handle<K> {
   Handle { lower: @range.lower, serial: @serial }
 }
+
+internal fn Entry.into_value(take self) -> V { take @value }
+
+internal type Side = left | here | right
+
+// Where a handle's entry would be in the tree, as seen from another entry.
+internal fn Handle.side_of<K: Owned, V: Owned>(
+  self,
+  entry: Entry<K, V>,
+  before: fn(K, K) -> Bool,
+) -> Side {
+  if starts_before(@lower, entry.range.lower, before) { return :left }
+  if starts_before(entry.range.lower, @lower, before) { return :right }
+  if @serial < entry.serial { :left } else if @serial > entry.serial { :right } else { :here }
+}

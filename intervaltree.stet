@@ -43,6 +43,13 @@ pub fn IntervalTree.insert(
   handle
 }
 
+// Removes an entry and returns its value, or returns none if it had already been removed.
+pub fn IntervalTree.remove(edit self, handle: Handle<K>, before: fn(K, K) -> Bool) -> V? {
+  removed = try avl.remove(edit @root, handle, before)
+  @size -= 1
+  removed.into_value()
+}
+
 // All the entries, sorted by lower end. Those that tie are in the order they were inserted.
 pub fn IntervalTree.entries(self) -> List<read Entry<K, V>> {
   var found = List<read Entry<K, V>>()

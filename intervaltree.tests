@@ -79,6 +79,32 @@ test "endpoints that the ordering can't tell apart are at the same place" {
   expect tree.insert(Range.open("Q", "q"), 3, ignoring_case) fails :empty
 }
 
+test "a handle removes its own entry, once" {
+  var tree = IntervalTree<Int, Text>.new()
+  handles = ["a", "b", "c"].map(name => tree.insert(Range.closed(1, 2), name, ascending))
+  expect tree.remove(handles[1], ascending) == "b"
+  _ = tree.insert(Range.closed(1, 2), "d", ascending)
+  expect tree.remove(handles[1], ascending) is none
+  expect values(tree.entries()) == ["a", "c", "d"] and tree.size == 3
+}
+
+test "a handle stays dead after the tree has been emptied" {
+  var tree = IntervalTree<Int, Text>.new()
+  stale = tree.insert(Range.closed(1, 2), "first", ascending)
+  expect tree.remove(stale, ascending) == "first"
+  _ = tree.insert(Range.closed(1, 2), "second", ascending)
+  expect tree.remove(stale, ascending) is none
+}
+
+unique type Ticket { seat: Int }
+
+test "a value that can't be copied is stored, found and given back" {
+  var tree = IntervalTree<F64, Ticket>.new()
+  handle = tree.insert(Range.open(0.5, 1.5), Ticket { seat: 7 }, (a, b) => a < b)
+  expect tree.covering(1.0, (a, b) => a < b).map(found => found.value.seat) == [7]
+  expect tree.remove(handle, (a, b) => a < b)?.seat == 7
+}
+
 // The model is a list of these in the order they were inserted, which is searched from end to end.
 data Row { range: Range<Int>, value: Int }
 
@@ -112,5 +138,57 @@ test "a tree of every small range answers as a list does" {
     model.push(Row { range, value })
   }
 
+  expect_same_answers(tree, model)
+}
+
+// With so few endpoints, ranges often tie, meet, or are refused.
+type Endpoint = Int where 0 <= it <= 5
+
+// A removal's number picks one of the handles returned so far, whether or not it's still in use.
+type Step = insert(End<Endpoint>, End<Endpoint>) | remove(u8)
+
+fn widened(end: End<Endpoint>) -> End<Int> {
+  match end {
+    :closed(at) => :closed(at)
+    :open(at) => :open(at)
+    :unbounded => :unbounded
+  }
+}
+
+test "after any insertions and removals, it answers as a list does" (steps: List<Step>) {
+  var tree = IntervalTree<Int, Int>.new(), model = List<Row>(), handles = List<Handle<Int>>()
+  for step in steps {
+    match step {
+      :insert(lower, upper) => {
+        range = Range { lower: widened(lower), upper: widened(upper) }
+        if has_a_step(range) {
+          model.push(Row { range, value: handles.size })
+          handles.push(tree.insert(range, handles.size, ascending))
+        } else {
+          expect tree.insert(range, -1, ascending) fails
+        }
+      }
+      :remove(pick) => if not handles.is_empty() {
+        value = Int(pick) % handles.size
+        expected = model.first_where(row => row.value == value)?.value
+        expect tree.remove(handles[value], ascending) == expected
+        model.retain(row => row.value != value)
+      }
+    }
+  }
+
+  expect_same_answers(tree, model)
+}
+
+test "removing an entry just inserted restores all earlier answers" {
+  ranges = ranges_below(3).filter(has_a_step)
+  var tree = IntervalTree<Int, Int>.new(), model = List<Row>()
+  for value, range in ranges {
+    _ = tree.insert(range, value, ascending)
+    model.push(Row { range, value })
+  }
+
+  handle = tree.insert(each(ranges), -1, ascending)
+  expect tree.remove(handle, ascending) == -1
   expect_same_answers(tree, model)
 }
