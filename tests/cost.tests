@@ -1,0 +1,83 @@
+// Counts the calls of the ordering. Every node that an operation passes has bounded ends here, so
+// it costs at least one call, and the count is a measure of time that's the same on every machine.
+import intervaltree { Handle, IntervalTree, Range }
+import random
+
+const size = 4096
+
+// An AVL tree with 18 levels has at least 6,764 nodes.
+const levels = 17
+
+type Shape = rising | falling | zigzag | scattered | nested | identical | a_few_long
+
+fn nth_range(shape: Shape, n: Int) -> Range<Int> {
+  match shape {
+    :rising => Range.half_open(n, n + 1)
+    :falling => Range.half_open(size - n, size - n + 1)
+    :zigzag => nth_range(if n % 2 == 0 { :rising } else { :falling }, n / 2)
+    :scattered => nth_range(:rising, n * 1237 % size)
+    :nested => Range.closed(n / 2, size - n / 2)
+    :identical => Range.closed(100, 200)
+    :a_few_long => Range.closed(n, if n % 500 == 0 { size } else { n })
+  }
+}
+
+fn counted(edit calls: Int, a: Int, b: Int) -> Bool {
+  calls += 1
+  a < b
+}
+
+// One call checks the range. A level takes one to descend and two to repair, and one double
+// rotation repairs three more nodes.
+fn insert_cheaply(edit tree: IntervalTree<Int, Int>, range: Range<Int>) -> Handle<Int> {
+  var calls = 0
+  handle = tree.insert(range, 0, (a, b) => counted(edit calls, a, b))
+  expect calls <= 1 + 3 * levels + 6
+  handle
+}
+
+// A level takes two calls to descend, and at worst eight for a double rotation.
+fn remove_cheaply(edit tree: IntervalTree<Int, Int>, handle: Handle<Int>) {
+  var calls = 0
+  expect tree.remove(handle, (a, b) => counted(edit calls, a, b)) == 0
+  expect calls <= 10 * levels
+}
+
+// A level takes three calls, and a subtree that's skipped beside it takes one.
+fn expect_cheap_queries(tree: IntervalTree<Int, Int>) {
+  for at in -1..size + 200 by 97 {
+    var calls = 0
+    covering = tree.covering(at, (a, b) => counted(edit calls, a, b))
+    expect calls <= 4 * levels * (covering.size + 1)
+
+    calls = 0
+    overlapping = tree.overlapping(Range.open(at, at + 3), (a, b) => counted(edit calls, a, b))
+    expect calls <= 1 + 4 * levels * (overlapping.size + 1)
+  }
+}
+
+test "every call is logarithmic, whatever the ranges and their order" {
+  shape = each(Shape.all)
+  var tree = IntervalTree<Int, Int>.new(), handles = List<Handle<Int>>()
+  for n in 0..size { handles.push(insert_cheaply(edit tree, nth_range(shape, n))) }
+  expect_cheap_queries(tree)
+
+  var rng = random.new(1)
+  if each(false, true) { rng.shuffle(edit handles) }
+  for done, handle in handles {
+    remove_cheaply(edit tree, handle)
+    if done == size / 2 { expect_cheap_queries(tree) }
+  }
+}
+
+// If a node remembered an upper end that had been removed, answers would be right but slow.
+test "long ranges that have been removed don't slow queries down" {
+  var tree = IntervalTree<Int, Int>.new(), long = List<Handle<Int>>()
+  for n in 0..size / 2 {
+    _ = insert_cheaply(edit tree, Range.closed(n, n))
+    long.push(insert_cheaply(edit tree, Range.closed(n, 2 * size)))
+  }
+
+  for handle in long { remove_cheaply(edit tree, handle) }
+  expect_cheap_queries(tree)
+}
