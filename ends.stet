@@ -36,6 +36,9 @@ InvalidRange is Shown {
 }
 
 internal fn check<K>(range: Range<K>, before: fn(K, K) -> Bool) fails InvalidRange {
+  claim if is_ordering(before) { succeeds == is_nonempty(range.lower, range.upper, before) }
+  claim if is_ordering(before) { (fails :backwards) == range.is_backwards(before) }
+
   if reaches(range.upper, range.lower, before) { return }
   :closed(lower) | :open(lower) = range.lower else never
   :closed(upper) | :open(upper) = range.upper else never
@@ -45,6 +48,8 @@ internal fn check<K>(range: Range<K>, before: fn(K, K) -> Bool) fails InvalidRan
 // Whether an upper end gets as far as a lower end, so that the range between them isn't empty. Two
 // ranges overlap if the upper end of each reaches the lower end of the other.
 internal fn reaches<K>(upper: End<K>, lower: End<K>, before: fn(K, K) -> Bool) -> Bool {
+  claim if is_ordering(before) { result == is_nonempty(lower, upper, before) }
+
   match (upper, lower) {
     (:unbounded, _) | (_, :unbounded) => true
     (:closed(high), :closed(low)) => not before(high, low)
@@ -54,6 +59,8 @@ internal fn reaches<K>(upper: End<K>, lower: End<K>, before: fn(K, K) -> Bool) -
 
 // Compares two lower ends. At the same endpoint, a closed one starts before an open one.
 internal fn starts_before<K>(first: End<K>, second: End<K>, before: fn(K, K) -> Bool) -> Bool {
+  claim if is_ordering(before) { result == starts_earlier(first, second, before) }
+
   match (first, second) {
     (_, :unbounded) => false
     (:unbounded, _) => true
@@ -64,10 +71,73 @@ internal fn starts_before<K>(first: End<K>, second: End<K>, before: fn(K, K) -> 
 
 // Compares two upper ends. At the same endpoint, an open one ends before a closed one.
 internal fn ends_before<K>(first: End<K>, second: End<K>, before: fn(K, K) -> Bool) -> Bool {
+  claim if is_ordering(before) { result == ends_earlier(first, second, before) }
+
   match (first, second) {
     (:unbounded, _) => false
     (_, :unbounded) => true
     (:open(a), :closed(b)) => not before(b, a)
     (:closed(a) | :open(a), :closed(b) | :open(b)) => before(a, b)
   }
+}
+
+// The package's claims are written in terms of these definitions, which call none of its code.
+
+// Whether `before` is a strict weak order. No two endpoints each come before the other, and if one
+// comes before another, then any third comes after the first or before the second.
+pub spec fn is_ordering<K>(before: fn(K, K) -> Bool) -> Bool {
+  opaque
+
+  (every a: K {
+    every b: K { not (before(a, b) and before(b, a)) }
+  })
+    and every a: K {
+      every b: K {
+        every c: K { not before(a, c) or before(a, b) or before(b, c) }
+      }
+    }
+}
+
+pub spec fn is_nonempty<K>(lower: End<K>, upper: End<K>, before: fn(K, K) -> Bool) -> Bool {
+  :closed(low) | :open(low) = lower else return true
+  :closed(high) | :open(high) = upper else return true
+  before(low, high) or (not before(high, low) and lower is :closed(_) and upper is :closed(_))
+}
+
+pub spec fn Range.is_backwards(self, before: fn(K, K) -> Bool) -> Bool {
+  :closed(low) | :open(low) = @lower else return false
+  :closed(high) | :open(high) = @upper else return false
+  before(high, low)
+}
+
+pub spec fn Range.includes(self, point: K, before: fn(K, K) -> Bool) -> Bool {
+  has_started = match @lower {
+    :closed(low) => not before(point, low)
+    :open(low) => before(low, point)
+    :unbounded => true
+  }
+
+  has_ended = match @upper {
+    :closed(high) => before(high, point)
+    :open(high) => not before(point, high)
+    :unbounded => false
+  }
+
+  has_started and not has_ended
+}
+
+pub spec fn Range.overlaps(self, other: Range<K>, before: fn(K, K) -> Bool) -> Bool {
+  is_nonempty(@lower, other.upper, before) and is_nonempty(other.lower, @upper, before)
+}
+
+pub spec fn starts_earlier<K>(first: End<K>, second: End<K>, before: fn(K, K) -> Bool) -> Bool {
+  :closed(b) | :open(b) = second else return false
+  :closed(a) | :open(a) = first else return true
+  before(a, b) or (not before(b, a) and first is :closed(_) and second is :open(_))
+}
+
+internal spec fn ends_earlier<K>(first: End<K>, second: End<K>, before: fn(K, K) -> Bool) -> Bool {
+  :closed(a) | :open(a) = first else return false
+  :closed(b) | :open(b) = second else return true
+  before(a, b) or (not before(b, a) and first is :open(_) and second is :closed(_))
 }

@@ -1,0 +1,35 @@
+// This file is only here for its proofs. The package's users can't import it.
+import ./ends { Range, is_nonempty, is_ordering }
+
+// No clash is missed: two ranges that include the same point always overlap.
+pub proof fn a_shared_point_is_an_overlap(
+  a: Range<Int>,
+  b: Range<Int>,
+  point: Int,
+  before: fn(Int, Int) -> Bool,
+) {
+  require is_ordering(before), a.includes(point, before), b.includes(point, before)
+  claim a.overlaps(b, before)
+}
+
+// No range is refused if it includes a point.
+pub proof fn a_range_with_a_point_is_nonempty(
+  range: Range<Int>,
+  point: Int,
+  before: fn(Int, Int) -> Bool,
+) {
+  require is_ordering(before), range.includes(point, before)
+  claim is_nonempty(range.lower, range.upper, before)
+}
+
+// No clash is made up: half-open bookings overlap only if both start before either ends.
+pub proof fn half_open_ranges_overlap_at_a_point(a: Int, b: Int, c: Int, d: Int) {
+  require a < b, c < d
+
+  spec first = Range.half_open(a, b)
+  spec second = Range.half_open(c, d)
+  claim first.overlaps(second, (x, y) => x < y) == (max(a, c) < min(b, d))
+}
+
+// The claims that ask for an ordering aren't about nothing.
+pub proof fn less_than_is_an_ordering() { claim is_ordering<Int>((a, b) => a < b) }
