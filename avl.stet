@@ -1,6 +1,6 @@
 // An AVL tree of entries, sorted by lower end and then by age. Each node records the last upper end
 // in its subtree, which lets a query skip subtrees that end too early.
-import ./ends { End, Range, ends_before, reaches, starts_before }
+import ./ends { End, Range, ends_before, ends_earlier, is_ordering, reaches, starts_before }
 import ./entry { Entry, Handle }
 
 internal type Tree<K: Owned + Copy, V: Owned> = Box<Node<K, V>>?
@@ -19,6 +19,10 @@ internal fn insert<K: Owned + Copy, V: Owned>(
   take entry: Entry<K, V>,
   before: fn(K, K) -> Bool,
 ) {
+  claim if is_ordering(before) and is_sound(old tree, before) {
+    is_sound(tree, before) and 0 <= height(tree) - height(old tree) <= 1
+  }
+
   edit node = tree else {
     tree = Box.of(Node { last_upper: entry.range.upper, entry })
     return
@@ -39,6 +43,11 @@ internal fn remove<K: Owned + Copy, V: Owned>(
   handle: Handle<K>,
   before: fn(K, K) -> Bool,
 ) -> Entry<K, V>? {
+  claim if result is none { identical(tree, old tree) }
+  claim if is_ordering(before) and is_sound(old tree, before) {
+    is_sound(tree, before) and 0 <= height(old tree) - height(tree) <= 1
+  }
+
   edit node = tree else return none
   removed = match handle.side_of(node.entry, before) {
     :left => try remove(edit node.left, handle, before)
@@ -57,6 +66,12 @@ fn remove_first<K: Owned + Copy, V: Owned>(
   edit tree: Tree<K, V>,
   before: fn(K, K) -> Bool,
 ) -> Entry<K, V>? {
+  claim (result is none) == (old tree is none)
+  claim if result is none { identical(tree, old tree) }
+  claim if is_ordering(before) and is_sound(old tree, before) {
+    is_sound(tree, before) and 0 <= height(old tree) - height(tree) <= 1
+  }
+
   edit node = tree else return none
   first = remove_first(edit node.left, before) else return unlink_root(edit tree)
   rebalance(edit node, before)
@@ -109,6 +124,18 @@ fn height<K: Owned + Copy, V: Owned>(tree: Tree<K, V>) -> Int { tree?.height els
 
 // Repairs a node after one of its subtrees has changed, in height by at most one.
 fn rebalance<K: Owned + Copy, V: Owned>(edit node: Box<Node<K, V>>, before: fn(K, K) -> Bool) {
+  spec left_height = height(old node.left)
+  spec right_height = height(old node.right)
+  spec tallest = max(left_height, right_height)
+  spec gap = (left_height - right_height).abs()
+  claim if is_ordering(before)
+      and is_sound(old node.left, before)
+      and is_sound(old node.right, before)
+      and gap <= 2 {
+    is_sound(some(node), before)
+      and (node.height == tallest + 1 or (gap == 2 and node.height == tallest))
+  }
+
   lean = height(node.right) - height(node.left)
   if lean < -1 {
     if edit node.left is some(left) and height(left.right) > height(left.left) {
@@ -159,4 +186,32 @@ fn Node.refresh(edit self, before: fn(K, K) -> Bool) {
   }
 
   @last_upper = last
+}
+
+// Every node is balanced, and what it records about its subtrees is exact.
+internal spec fn is_sound<K: Owned + Copy, V: Owned>(
+  tree: Tree<K, V>,
+  before: fn(K, K) -> Bool,
+) -> Bool {
+  claim if result { height(tree) >= 0 }
+
+  node = tree else return true
+  is_sound(node.left, before)
+    and is_sound(node.right, before)
+    and -1 <= height(node.right) - height(node.left) <= 1
+    and node.height == 1 + max(height(node.left), height(node.right))
+    and identical(
+      node.last_upper,
+      last_with(last_with(node.entry.range.upper, node.left, before), node.right, before),
+    )
+}
+
+// The later of an upper end and the last one in a tree.
+spec fn last_with<K: Owned + Copy, V: Owned>(
+  upper: End<K>,
+  tree: Tree<K, V>,
+  before: fn(K, K) -> Bool,
+) -> End<K> {
+  node = tree else return upper
+  if ends_earlier(upper, node.last_upper, before) { node.last_upper } else { upper }
 }
