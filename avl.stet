@@ -1,7 +1,11 @@
 // An AVL tree of entries, sorted by lower end and then by age. Each node records the last upper end
 // in its subtree, which lets a query skip subtrees that end too early.
-import ./ends { End, Range, ends_before, ends_earlier, is_ordering, reaches, starts_before }
-import ./entry { Entry, Handle }
+part proofs/avl
+
+import ./ends {
+  End, Range, ends_before, ends_earlier, is_ordering, reaches, starts_before, starts_earlier,
+}
+import ./entry { Entry, Handle, is_in_order, with_entry }
 
 internal type Tree<K: Owned + Copy, V: Owned> = Box<Node<K, V>>?
 
@@ -23,9 +27,18 @@ internal fn insert<K: Owned + Copy, V: Owned>(
     is_sound(tree, before) and 0 <= height(tree) - height(old tree) <= 1
   }
 
+  claim if is_ordering(before) and is_in_order(listed(old tree), before) {
+    identical(listed(tree), with_entry(listed(old tree), old entry, before))
+  }
+
   edit node = tree else {
     tree = Box.of(Node { last_upper: entry.range.upper, entry })
     return
+  }
+
+  proof if is_ordering(before) and is_in_order(listed(old tree), before) {
+    splits_in_order(node.value, before)
+    goes_on_one_side(node.value, entry, before)
   }
 
   if starts_before(entry.range.lower, node.entry.range.lower, before) {
@@ -72,6 +85,8 @@ fn remove_first<K: Owned + Copy, V: Owned>(
     is_sound(tree, before) and 0 <= height(old tree) - height(tree) <= 1
   }
 
+  claim if result is some(first) { identical(listed(old tree), [first] + listed(tree)) }
+
   edit node = tree else return none
   first = remove_first(edit node.left, before) else return unlink_root(edit tree)
   rebalance(edit node, before)
@@ -92,6 +107,7 @@ internal fn collect_all<K: Owned + Copy, V: Owned>(
   edit found: List<read Entry<K, V>>,
 ) {
   from tree
+  claim identical(found, old found + listed(tree))
 
   node = tree else return
   collect_all(node.left, edit found)
@@ -135,6 +151,8 @@ fn rebalance<K: Owned + Copy, V: Owned>(edit node: Box<Node<K, V>>, before: fn(K
     is_sound(some(node), before)
       and (node.height == tallest + 1 or (gap == 2 and node.height == tallest))
   }
+
+  claim identical(listed(some(node)), listed(some(old node)))
 
   lean = height(node.right) - height(node.left)
   if lean < -1 {
@@ -186,6 +204,11 @@ fn Node.refresh(edit self, before: fn(K, K) -> Bool) {
   }
 
   @last_upper = last
+}
+
+internal spec fn listed<K: Owned + Copy, V: Owned>(tree: Tree<K, V>) -> [Entry<K, V>] {
+  node = tree else return []
+  listed(node.left) + [node.entry] + listed(node.right)
 }
 
 // Every node is balanced, and what it records about its subtrees is exact.

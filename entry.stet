@@ -1,5 +1,5 @@
 // What a tree stores, and the order that it keeps it in.
-import ./ends { End, Range, starts_before }
+import ./ends { End, Range, is_ordering, starts_before, starts_earlier }
 
 // A value and the range that it's stored under.
 pub type Entry<K: Owned, V: Owned> {
@@ -33,7 +33,51 @@ internal fn Handle.side_of<K: Owned, V: Owned>(
   entry: Entry<K, V>,
   before: fn(K, K) -> Bool,
 ) -> Side {
+  claim if is_ordering(before) { (result == :here) == @names(entry, before) }
+
   if starts_before(@lower, entry.range.lower, before) { return :left }
   if starts_before(entry.range.lower, @lower, before) { return :right }
   if @serial < entry.serial { :left } else if @serial > entry.serial { :right } else { :here }
+}
+
+// The package's claims are written in terms of these definitions.
+
+pub spec fn Entry.of(range: Range<K>, value: V, serial: Int) -> Entry<K, V> {
+  Entry { range, value, serial }
+}
+
+pub spec fn Handle.names<K: Owned, V: Owned>(
+  self,
+  entry: Entry<K, V>,
+  before: fn(K, K) -> Bool,
+) -> Bool {
+  @serial == entry.serial
+    and not starts_earlier(@lower, entry.range.lower, before)
+    and not starts_earlier(entry.range.lower, @lower, before)
+}
+
+// Whether one entry starts earlier than another, or starts with it and is older.
+pub spec fn Entry.precedes(self, other: Entry<K, V>, before: fn(K, K) -> Bool) -> Bool {
+  starts_earlier(@range.lower, other.range.lower, before)
+    or (not starts_earlier(other.range.lower, @range.lower, before) and @serial < other.serial)
+}
+
+pub spec fn is_in_order<K: Owned, V: Owned>(
+  entries: [Entry<K, V>],
+  before: fn(K, K) -> Bool,
+) -> Bool {
+  every j in 0..entries.size {
+    every i in 0..j { entries[i].precedes(entries[j], before) }
+  }
+}
+
+// The entries, with one more after all those that don't start later than it.
+pub spec fn with_entry<K: Owned, V: Owned>(
+  entries: [Entry<K, V>],
+  added: Entry<K, V>,
+  before: fn(K, K) -> Bool,
+) -> [Entry<K, V>] {
+  entries.filter(entry => not starts_earlier(added.range.lower, entry.range.lower, before))
+    + [added]
+    + entries.filter(entry => starts_earlier(added.range.lower, entry.range.lower, before))
 }

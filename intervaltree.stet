@@ -4,8 +4,8 @@
 pub module
 
 import ./avl
-import ./ends
-import ./entry
+import ./ends { is_nonempty, is_ordering }
+import ./entry { is_in_order, with_entry }
 
 pub type End<K> = ends.End<K>
 pub type Range<K> = ends.Range<K>
@@ -24,6 +24,8 @@ pub type IntervalTree<K: Owned + Copy, V: Owned> {
 }
 
 pub fn IntervalTree.new() -> IntervalTree<K, V> {
+  claim result.contents().is_empty() and result.size == 0
+
   IntervalTree { root: none, next_serial: 0, size: 0 }
 }
 
@@ -34,8 +36,24 @@ pub fn IntervalTree.insert(
   take value: V,
   before: fn(K, K) -> Bool,
 ) -> Handle<K> fails InvalidRange {
+  claim if fails { identical(self, old self) }
+  claim if (old self).is_valid(before) {
+    @is_valid(before)
+      and succeeds == is_nonempty(old range.lower, old range.upper, before)
+      and (fails :backwards) == (old range).is_backwards(before)
+  }
+
+  // The contents gain one entry with this range and value, and the handle names it and no other.
+  spec expected = Entry.of(old range, old value, old @next_serial)
+  claim if succeeds and (old self).is_valid(before) {
+    identical(@contents(), with_entry((old self).contents(), expected, before))
+      and result.names(expected, before)
+      and every other in (old self).contents() { not result.names(other, before) }
+  }
+
   ends.check(range, before)
   added = Entry.new(range, value, @next_serial)
+  proof if @is_valid(before) { avl.insertion_keeps_order(@contents(), added, before) }
   handle = added.handle()
   avl.insert(edit @root, added, before)
   @next_serial += 1
@@ -52,6 +70,8 @@ pub fn IntervalTree.remove(edit self, handle: Handle<K>, before: fn(K, K) -> Boo
 
 // All the entries, sorted by lower end. Those that tie are in the order they were inserted.
 pub fn IntervalTree.entries(self) -> List<read Entry<K, V>> {
+  claim identical(result, @contents())
+
   var found = List<read Entry<K, V>>()
   avl.collect_all(@root, edit found)
   found
@@ -78,4 +98,17 @@ pub fn IntervalTree.covering(self, point: K, before: fn(K, K) -> Bool) -> List<r
   var found = List<read Entry<K, V>>()
   avl.collect_overlapping(@root, Range.closed(point, point), before, edit found)
   found
+}
+
+// The claims above are written in terms of these definitions, which are never compiled.
+
+pub spec fn IntervalTree.contents(self) -> [Entry<K, V>] { avl.listed(@root) }
+
+// True of a new tree under any ordering, and kept by every call that's given that ordering.
+pub spec fn IntervalTree.is_valid(self, before: fn(K, K) -> Bool) -> Bool {
+  is_ordering(before)
+    and avl.is_sound(@root, before)
+    and is_in_order(@contents(), before)
+    and @size == @contents().size
+    and every stored in @contents() { stored.serial < @next_serial }
 }

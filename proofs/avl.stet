@@ -1,0 +1,127 @@
+// Lemmas for the proofs in avl.stet.
+part of avl
+
+proof fn lower_ends_are_ordered<K>(a: End<K>, b: End<K>, c: End<K>, before: fn(K, K) -> Bool) {
+  require is_ordering(before)
+  claim not (starts_earlier(a, b, before) and starts_earlier(b, a, before))
+  claim if starts_earlier(a, c, before) {
+    starts_earlier(a, b, before) or starts_earlier(b, c, before)
+  }
+}
+
+// What a tree's order says about its root.
+proof fn splits_in_order<K: Owned + Copy, V: Owned>(node: Node<K, V>, before: fn(K, K) -> Bool) {
+  spec left = listed(node.left)
+  spec right = listed(node.right)
+  spec all = left + [node.entry] + right
+
+  require is_in_order(all, before)
+
+  claim is_in_order(left, before), is_in_order(right, before)
+  claim every entry in left { entry.precedes(node.entry, before) }
+  claim every entry in right { node.entry.precedes(entry, before) }
+
+  prove identical(all[left.size], node.entry)
+  prove every i in 0..left.size { identical(all[i], left[i]) }
+  prove every i in 0..right.size { identical(all[left.size + 1 + i], right[i]) }
+}
+
+proof fn goes_before<K: Owned, V: Owned>(
+  front: [Entry<K, V>],
+  back: [Entry<K, V>],
+  added: Entry<K, V>,
+  before: fn(K, K) -> Bool,
+) {
+  require every entry in back { starts_earlier(added.range.lower, entry.range.lower, before) }
+  claim identical(with_entry(front + back, added, before), with_entry(front, added, before) + back)
+}
+
+proof fn goes_after<K: Owned, V: Owned>(
+  front: [Entry<K, V>],
+  back: [Entry<K, V>],
+  added: Entry<K, V>,
+  before: fn(K, K) -> Bool,
+) {
+  require every entry in front {
+    not starts_earlier(added.range.lower, entry.range.lower, before)
+  }
+
+  claim identical(with_entry(front + back, added, before), front + with_entry(back, added, before))
+
+  // Without these, the search is a long one.
+  spec start = added.range.lower
+  prove identical(
+    front.filter(entry => not starts_earlier(start, entry.range.lower, before)),
+    front,
+  )
+  prove front.filter(entry => starts_earlier(start, entry.range.lower, before)).is_empty()
+}
+
+// A new entry belongs on one side of the root, and the other side stays as it is.
+proof fn goes_on_one_side<K: Owned + Copy, V: Owned>(
+  node: Node<K, V>,
+  added: Entry<K, V>,
+  before: fn(K, K) -> Bool,
+) {
+  spec left = listed(node.left)
+  spec right = listed(node.right)
+  spec all = left + [node.entry] + right
+  spec start = added.range.lower
+  spec middle = node.entry.range.lower
+
+  require is_ordering(before), is_in_order(all, before)
+
+  claim if starts_earlier(start, middle, before) {
+    identical(
+      with_entry(all, added, before),
+      with_entry(left, added, before) + [node.entry] + right,
+    )
+  } else {
+    identical(
+      with_entry(all, added, before),
+      left + [node.entry] + with_entry(right, added, before),
+    )
+  }
+
+  splits_in_order(node, before)
+  if starts_earlier(start, middle, before) {
+    prove every entry in right { starts_earlier(start, entry.range.lower, before) } by {
+      lower_ends_are_ordered(start, entry.range.lower, middle, before)
+      lower_ends_are_ordered(middle, entry.range.lower, start, before)
+    }
+
+    goes_before(left, [node.entry] + right, added, before)
+  } else {
+    prove every entry in left { not starts_earlier(start, entry.range.lower, before) } by {
+      lower_ends_are_ordered(start, middle, entry.range.lower, before)
+      lower_ends_are_ordered(middle, entry.range.lower, start, before)
+    }
+
+    goes_after(left + [node.entry], right, added, before)
+  }
+}
+
+internal proof fn insertion_keeps_order<K: Owned + Copy, V: Owned>(
+  entries: [Entry<K, V>],
+  added: Entry<K, V>,
+  before: fn(K, K) -> Bool,
+) {
+  spec start = added.range.lower
+  spec earlier = entries.filter(entry => not starts_earlier(start, entry.range.lower, before))
+  spec later = entries.filter(entry => starts_earlier(start, entry.range.lower, before))
+
+  require is_ordering(before), is_in_order(entries, before)
+  require every entry in entries { entry.serial < added.serial }
+
+  claim is_in_order(with_entry(entries, added, before), before)
+  claim with_entry(entries, added, before).size == entries.size + 1
+
+  prove is_in_order(earlier, before)
+  prove is_in_order(later, before)
+  prove every entry in earlier { entry.precedes(added, before) }
+  prove every a in earlier {
+    every b in later { a.precedes(b, before) }
+  } by {
+    lower_ends_are_ordered(start, a.range.lower, b.range.lower, before)
+  }
+}
