@@ -3,7 +3,8 @@
 part proofs/avl
 
 import ./ends {
-  End, Range, ends_before, ends_earlier, is_ordering, reaches, starts_before, starts_earlier,
+  End, Range, ends_before, ends_earlier, is_nonempty, is_ordering, reaches, starts_before,
+  starts_earlier,
 }
 import ./entry { Entry, Handle, is_in_order, with_entry }
 
@@ -127,8 +128,19 @@ internal fn collect_overlapping<K: Owned + Copy, V: Owned>(
   edit found: List<read Entry<K, V>>,
 ) {
   from tree
+  spec is_valid =
+    is_ordering(before) and is_sound(tree, before) and is_in_order(listed(tree), before)
+  claim if is_valid {
+    identical(found, old found + listed(tree).filter(entry => entry.range.overlaps(query, before)))
+  }
 
   node = tree else return
+  proof if is_valid {
+    splits_in_order(node.value, before)
+    nothing_outlasts_last_upper(tree, query.lower, before)
+    nothing_on_the_right_starts_sooner(node.value, query.upper, before)
+  }
+
   if not reaches(node.last_upper, query.lower, before) { return }
   collect_overlapping(node.left, query, before, edit found)
   if not reaches(query.upper, node.entry.range.lower, before) { return }

@@ -84,6 +84,10 @@ pub fn IntervalTree.overlapping(
   before: fn(K, K) -> Bool,
 ) -> List<read Entry<K, V>> fails InvalidRange {
   from self
+  claim if @is_valid(before) { succeeds == is_nonempty(query.lower, query.upper, before) }
+  claim if succeeds and @is_valid(before) {
+    identical(result, @contents().filter(stored => stored.range.overlaps(query, before)))
+  }
 
   ends.check(query, before)
   var found = List<read Entry<K, V>>()
@@ -94,6 +98,9 @@ pub fn IntervalTree.overlapping(
 // The entries whose ranges include `point`, in the same order as `entries`.
 pub fn IntervalTree.covering(self, point: K, before: fn(K, K) -> Bool) -> List<read Entry<K, V>> {
   from self
+  claim if @is_valid(before) {
+    identical(result, @contents().filter(stored => stored.range.includes(point, before)))
+  }
 
   var found = List<read Entry<K, V>>()
   avl.collect_overlapping(@root, Range.closed(point, point), before, edit found)

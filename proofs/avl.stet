@@ -125,3 +125,76 @@ internal proof fn insertion_keeps_order<K: Owned + Copy, V: Owned>(
     lower_ends_are_ordered(start, a.range.lower, b.range.lower, before)
   }
 }
+
+// Why a query may skip a subtree whose last upper end doesn't reach it.
+proof fn nothing_outlasts_last_upper<K: Owned + Copy, V: Owned>(
+  tree: Tree<K, V>,
+  lower: End<K>,
+  before: fn(K, K) -> Bool,
+) {
+  require is_ordering(before), is_sound(tree, before)
+  claim if tree is some(root) and not is_nonempty(lower, root.last_upper, before) {
+    every entry in listed(tree) { not is_nonempty(lower, entry.range.upper, before) }
+  }
+
+  if tree is some(node) {
+    nothing_outlasts_last_upper(node.left, lower, before)
+    nothing_outlasts_last_upper(node.right, lower, before)
+    if node.left is some(left) {
+      later_ends_reach_further(lower, node.entry.range.upper, left.last_upper, before)
+    }
+
+    if node.right is some(right) {
+      later_ends_reach_further(
+        lower,
+        last_with(node.entry.range.upper, node.left, before),
+        right.last_upper,
+        before,
+      )
+    }
+  }
+}
+
+proof fn later_ends_reach_further<K>(
+  lower: End<K>,
+  a: End<K>,
+  b: End<K>,
+  before: fn(K, K) -> Bool,
+) {
+  require is_ordering(before)
+  claim if ends_earlier(a, b, before) and is_nonempty(lower, a, before) {
+    is_nonempty(lower, b, before)
+  }
+
+  claim if not ends_earlier(a, b, before) and is_nonempty(lower, b, before) {
+    is_nonempty(lower, a, before)
+  }
+}
+
+// Why a query may stop at the first entry that starts beyond it.
+proof fn nothing_on_the_right_starts_sooner<K: Owned + Copy, V: Owned>(
+  node: Node<K, V>,
+  upper: End<K>,
+  before: fn(K, K) -> Bool,
+) {
+  spec middle = node.entry.range.lower
+
+  require is_ordering(before)
+  require every entry in listed(node.right) { node.entry.precedes(entry, before) }
+
+  claim every entry in listed(node.right) {
+    if is_nonempty(entry.range.lower, upper, before) { is_nonempty(middle, upper, before) }
+  } by {
+    earlier_starts_are_reached(middle, entry.range.lower, upper, before)
+  }
+}
+
+proof fn earlier_starts_are_reached<K>(
+  a: End<K>,
+  b: End<K>,
+  upper: End<K>,
+  before: fn(K, K) -> Bool,
+) {
+  require is_ordering(before), starts_earlier(a, b, before) or not starts_earlier(b, a, before)
+  claim if is_nonempty(b, upper, before) { is_nonempty(a, upper, before) }
+}
