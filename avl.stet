@@ -62,7 +62,22 @@ internal fn remove<K: Owned + Copy, V: Owned>(
     is_sound(tree, before) and 0 <= height(old tree) - height(tree) <= 1
   }
 
+  spec was_in_order = is_ordering(before) and is_in_order(listed(old tree), before)
+  spec named = handle.named_in(listed(old tree), before)
+  claim if was_in_order {
+    identical(listed(tree), handle.others_in(listed(old tree), before))
+  }
+
+  claim if was_in_order and result is some(found) { identical(named, [found]) }
+  claim if was_in_order and result is none { named.is_empty() }
+  claim if result is not none { listed(tree).size == listed(old tree).size - 1 }
+
   edit node = tree else return none
+  proof if was_in_order {
+    splits_in_order(node.value, before)
+    is_on_one_side(node.value, handle, before)
+  }
+
   removed = match handle.side_of(node.entry, before) {
     :left => try remove(edit node.left, handle, before)
     :right => try remove(edit node.right, handle, before)

@@ -34,6 +34,7 @@ internal fn Handle.side_of<K: Owned, V: Owned>(
   before: fn(K, K) -> Bool,
 ) -> Side {
   claim if is_ordering(before) { (result == :here) == @names(entry, before) }
+  claim if is_ordering(before) { (result == :left) == @precedes(entry, before) }
 
   if starts_before(@lower, entry.range.lower, before) { return :left }
   if starts_before(entry.range.lower, @lower, before) { return :right }
@@ -54,6 +55,15 @@ pub spec fn Handle.names<K: Owned, V: Owned>(
   @serial == entry.serial
     and not starts_earlier(@lower, entry.range.lower, before)
     and not starts_earlier(entry.range.lower, @lower, before)
+}
+
+internal spec fn Handle.precedes<K: Owned, V: Owned>(
+  self,
+  entry: Entry<K, V>,
+  before: fn(K, K) -> Bool,
+) -> Bool {
+  starts_earlier(@lower, entry.range.lower, before)
+    or (not starts_earlier(entry.range.lower, @lower, before) and @serial < entry.serial)
 }
 
 // Whether one entry starts earlier than another, or starts with it and is older.
@@ -80,4 +90,20 @@ pub spec fn with_entry<K: Owned, V: Owned>(
   entries.filter(entry => not starts_earlier(added.range.lower, entry.range.lower, before))
     + [added]
     + entries.filter(entry => starts_earlier(added.range.lower, entry.range.lower, before))
+}
+
+pub spec fn Handle.named_in<K: Owned, V: Owned>(
+  self,
+  entries: [Entry<K, V>],
+  before: fn(K, K) -> Bool,
+) -> [Entry<K, V>] {
+  entries.filter(entry => @names(entry, before))
+}
+
+pub spec fn Handle.others_in<K: Owned, V: Owned>(
+  self,
+  entries: [Entry<K, V>],
+  before: fn(K, K) -> Bool,
+) -> [Entry<K, V>] {
+  entries.filter(entry => not @names(entry, before))
 }

@@ -63,6 +63,19 @@ pub fn IntervalTree.insert(
 
 // Removes an entry and returns its value, or returns none if it had already been removed.
 pub fn IntervalTree.remove(edit self, handle: Handle<K>, before: fn(K, K) -> Bool) -> V? {
+  spec earlier = (old self).contents()
+  spec named = handle.named_in(earlier, before)
+  claim if result is none { identical(self, old self) }
+  claim if (old self).is_valid(before) {
+    @is_valid(before)
+      and identical(@contents(), handle.others_in(earlier, before))
+      and if result is some(value) {
+        named.size == 1 and identical(value, named[0].value)
+      } else {
+        named.is_empty()
+      }
+  }
+
   removed = try avl.remove(edit @root, handle, before)
   @size -= 1
   removed.into_value()

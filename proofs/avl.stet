@@ -198,3 +198,85 @@ proof fn earlier_starts_are_reached<K>(
   require is_ordering(before), starts_earlier(a, b, before) or not starts_earlier(b, a, before)
   claim if is_nonempty(b, upper, before) { is_nonempty(a, upper, before) }
 }
+
+// Why a removal only has to look on one side of each node.
+proof fn is_on_one_side<K: Owned + Copy, V: Owned>(
+  node: Node<K, V>,
+  handle: Handle<K>,
+  before: fn(K, K) -> Bool,
+) {
+  spec left = listed(node.left)
+  spec right = listed(node.right)
+
+  spec all = left + [node.entry] + right
+  spec named = handle.named_in(all, before)
+  spec others = handle.others_in(all, before)
+  spec is_left = handle.precedes(node.entry, before)
+  spec is_here = handle.names(node.entry, before)
+  spec is_right = not is_left and not is_here
+
+  require is_ordering(before), is_in_order(all, before)
+
+  claim if is_left { identical(named, handle.named_in(left, before)) }
+  claim if is_left {
+    identical(others, handle.others_in(left, before) + [node.entry] + right)
+  }
+
+  claim if is_here {
+    identical(named, [node.entry]) and identical(others, left + right)
+  }
+
+  claim if is_right { identical(named, handle.named_in(right, before)) }
+  claim if is_right {
+    identical(others, left + [node.entry] + handle.others_in(right, before))
+  }
+
+  splits_in_order(node, before)
+  if not is_left {
+    prove every entry in left { not handle.names(entry, before) } by {
+      naming_keeps_order(handle, entry, node.entry, before)
+    }
+
+    is_absent(left, handle, before)
+  }
+
+  if not is_right {
+    prove every entry in right { not handle.names(entry, before) } by {
+      naming_keeps_order(handle, entry, node.entry, before)
+    }
+
+    is_absent(right, handle, before)
+  }
+}
+
+proof fn is_absent<K: Owned, V: Owned>(
+  entries: [Entry<K, V>],
+  handle: Handle<K>,
+  before: fn(K, K) -> Bool,
+) {
+  require every entry in entries { not handle.names(entry, before) }
+  claim handle.named_in(entries, before).is_empty()
+  claim identical(handle.others_in(entries, before), entries)
+}
+
+// A handle compares with other entries as its own entry does.
+proof fn naming_keeps_order<K: Owned, V: Owned>(
+  handle: Handle<K>,
+  own: Entry<K, V>,
+  other: Entry<K, V>,
+  before: fn(K, K) -> Bool,
+) {
+  require is_ordering(before)
+  claim if handle.names(own, before) {
+    handle.precedes(other, before) == own.precedes(other, before)
+  }
+
+  claim if handle.names(own, before) and other.precedes(own, before) {
+    not handle.precedes(other, before) and not handle.names(other, before)
+  }
+
+  lower_ends_are_ordered(handle.lower, own.range.lower, other.range.lower, before)
+  lower_ends_are_ordered(own.range.lower, handle.lower, other.range.lower, before)
+  lower_ends_are_ordered(other.range.lower, own.range.lower, handle.lower, before)
+  lower_ends_are_ordered(other.range.lower, handle.lower, own.range.lower, before)
+}
