@@ -265,3 +265,11 @@ spec fn last_with<K: Owned + Copy, V: Owned>(
   node = tree else return upper
   if ends_earlier(upper, node.last_upper, before) { node.last_upper } else { upper }
 }
+
+// The number of nodes on the longest path down, which doesn't rely on the recorded heights.
+internal spec fn depth<K: Owned + Copy, V: Owned>(tree: Tree<K, V>) -> Int {
+  claim result >= 0
+
+  node = tree else return 0
+  1 + max(depth(node.left), depth(node.right))
+}

@@ -48,13 +48,18 @@ pub fn IntervalTree.insert(
   claim if succeeds and (old self).is_valid(before) {
     identical(@contents(), with_entry((old self).contents(), expected, before))
       and result.names(expected, before)
-      and every other in (old self).contents() { not result.names(other, before) }
+      and (every other in (old self).contents() { not result.names(other, before) })
+      and identical(result.others_in(@contents(), before), (old self).contents())
   }
 
   ends.check(range, before)
   added = Entry.new(range, value, @next_serial)
-  proof if @is_valid(before) { avl.insertion_keeps_order(@contents(), added, before) }
   handle = added.handle()
+  proof if @is_valid(before) {
+    avl.insertion_keeps_order(@contents(), added, before)
+    avl.removal_undoes_insertion(@contents(), added, handle, before)
+  }
+
   avl.insert(edit @root, added, before)
   @next_serial += 1
   @size += 1
@@ -131,4 +136,15 @@ pub spec fn IntervalTree.is_valid(self, before: fn(K, K) -> Bool) -> Bool {
     and is_in_order(@contents(), before)
     and @size == @contents().size
     and every stored in @contents() { stored.serial < @next_serial }
+}
+
+// The number of nodes in the longest descent.
+pub spec fn IntervalTree.depth(self) -> Int { avl.depth(@root) }
+
+// A tree of n entries is at most 2 * log2(n + 1) deep.
+pub proof fn IntervalTree.is_shallow(self, before: fn(K, K) -> Bool) {
+  require @is_valid(before)
+  claim 1 << ((@depth() + 1) / 2) <= @size + 1
+
+  avl.is_shallow(@root, before)
 }

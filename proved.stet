@@ -1,5 +1,46 @@
 // This file is only here for its proofs. The package's users can't import it.
 import ./ends { Range, is_nonempty, is_ordering }
+import ./intervaltree { Handle, IntervalTree }
+
+pub type Change = insert(Range<Int>, Text) | remove(Handle<Int>)
+
+// Each method's claims are about a valid tree. This says that there's no other kind, whatever is
+// inserted or removed, and whichever handles are used.
+pub fn after_changes(changes: [Change], before: fn(Int, Int) -> Bool) -> IntervalTree<Int, Text> {
+  claim if is_ordering(before) { result.is_valid(before) }
+  claim if is_ordering(before) { 1 << ((result.depth() + 1) / 2) <= result.size + 1 }
+
+  var tree = IntervalTree<Int, Text>.new()
+  for change in changes {
+    invariant if is_ordering(before) { tree.is_valid(before) }
+
+    match change {
+      :insert(range, value) => _ = tree.insert(range, value, before) catch _ { continue }
+      :remove(handle) => _ = tree.remove(handle, before)
+    }
+  }
+
+  proof if is_ordering(before) { tree.is_shallow(before) }
+  tree
+}
+
+// Removing an entry just inserted gives its value back and restores the contents. The queries'
+// claims say that their answers depend on nothing else.
+pub fn insert_then_remove(
+  edit tree: IntervalTree<Int, Text>,
+  range: Range<Int>,
+  value: Text,
+  before: fn(Int, Int) -> Bool,
+) -> Text? {
+  claim if (old tree).is_valid(before) {
+    tree.is_valid(before) and identical(tree.contents(), (old tree).contents())
+  }
+
+  claim if (old tree).is_valid(before) and succeeds { result == value }
+
+  handle = tree.insert(range, value, before)
+  tree.remove(handle, before)
+}
 
 // No clash is missed: two ranges that include the same point always overlap.
 pub proof fn a_shared_point_is_an_overlap(

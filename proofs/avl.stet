@@ -280,3 +280,61 @@ proof fn naming_keeps_order<K: Owned, V: Owned>(
   lower_ends_are_ordered(other.range.lower, own.range.lower, handle.lower, before)
   lower_ends_are_ordered(other.range.lower, handle.lower, own.range.lower, before)
 }
+
+// Every two levels at least double the number of entries.
+internal proof fn is_shallow<K: Owned + Copy, V: Owned>(
+  tree: Tree<K, V>,
+  before: fn(K, K) -> Bool,
+) {
+  require is_sound(tree, before)
+  claim depth(tree) == height(tree)
+  claim 1 << ((depth(tree) + 1) / 2) <= listed(tree).size + 1
+
+  if tree is some(node) {
+    is_shallow(node.left, before)
+    is_shallow(node.right, before)
+  }
+}
+
+internal proof fn removal_undoes_insertion<K: Owned + Copy, V: Owned>(
+  entries: [Entry<K, V>],
+  added: Entry<K, V>,
+  handle: Handle<K>,
+  before: fn(K, K) -> Bool,
+) {
+  spec start = added.range.lower
+  spec earlier = entries.filter(entry => not starts_earlier(start, entry.range.lower, before))
+  spec later = entries.filter(entry => starts_earlier(start, entry.range.lower, before))
+
+  require is_ordering(before), is_in_order(entries, before), handle.names(added, before)
+  require every entry in entries { not handle.names(entry, before) }
+
+  claim identical(handle.others_in(with_entry(entries, added, before), before), entries)
+
+  splits_at_a_start(entries, start, before)
+  is_absent(earlier, handle, before)
+  is_absent(later, handle, before)
+}
+
+proof fn splits_at_a_start<K: Owned, V: Owned>(
+  entries: [Entry<K, V>],
+  start: End<K>,
+  before: fn(K, K) -> Bool,
+) {
+  spec earlier = entries.filter(entry => not starts_earlier(start, entry.range.lower, before))
+  spec later = entries.filter(entry => starts_earlier(start, entry.range.lower, before))
+
+  require is_ordering(before), is_in_order(entries, before)
+
+  claim identical(earlier + later, entries)
+
+  if entries.last() is some(last) {
+    splits_at_a_start(entries[..entries.size - 1], start, before)
+    if not starts_earlier(start, last.range.lower, before) {
+      prove every entry in entries { not starts_earlier(start, entry.range.lower, before) } by {
+        lower_ends_are_ordered(start, last.range.lower, entry.range.lower, before)
+        lower_ends_are_ordered(last.range.lower, entry.range.lower, start, before)
+      }
+    }
+  }
+}
