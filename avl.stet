@@ -38,7 +38,6 @@ internal fn insert<K: Owned + Copy, V: Owned>(
   }
 
   proof if is_ordering(before) and is_in_order(listed(old tree), before) {
-    splits_in_order(node.value, before)
     goes_on_one_side(node.value, entry, before)
   }
 
@@ -73,10 +72,7 @@ internal fn remove<K: Owned + Copy, V: Owned>(
   claim if result is not none { listed(tree).size == listed(old tree).size - 1 }
 
   edit node = tree else return none
-  proof if was_in_order {
-    splits_in_order(node.value, before)
-    is_on_one_side(node.value, handle, before)
-  }
+  proof if was_in_order { is_on_one_side(node.value, handle, before) }
 
   removed = match handle.side_of(node.entry, before) {
     :left => try remove(edit node.left, handle, before)

@@ -56,6 +56,7 @@ pub fn IntervalTree.insert(
   added = Entry.new(range, value, @next_serial)
   handle = added.handle()
   proof if @is_valid(before) {
+    // The new entry is the youngest, so the order holds with it after any that it ties with.
     avl.insertion_keeps_order(@contents(), added, before)
     avl.removal_undoes_insertion(@contents(), added, handle, before)
   }

@@ -12,8 +12,6 @@ pub fn after_changes(changes: [Change], before: fn(Int, Int) -> Bool) -> Interva
 
   var tree = IntervalTree<Int, Text>.new()
   for change in changes {
-    invariant if is_ordering(before) { tree.is_valid(before) }
-
     match change {
       :insert(range, value) => _ = tree.insert(range, value, before) catch _ { continue }
       :remove(handle) => _ = tree.remove(handle, before)

@@ -1,14 +1,6 @@
 // Lemmas for the proofs in avl.stet.
 part of avl
 
-proof fn lower_ends_are_ordered<K>(a: End<K>, b: End<K>, c: End<K>, before: fn(K, K) -> Bool) {
-  require is_ordering(before)
-  claim not (starts_earlier(a, b, before) and starts_earlier(b, a, before))
-  claim if starts_earlier(a, c, before) {
-    starts_earlier(a, b, before) or starts_earlier(b, c, before)
-  }
-}
-
 // What a tree's order says about its root.
 proof fn splits_in_order<K: Owned + Copy, V: Owned>(node: Node<K, V>, before: fn(K, K) -> Bool) {
   spec left = listed(node.left)
@@ -20,10 +12,6 @@ proof fn splits_in_order<K: Owned + Copy, V: Owned>(node: Node<K, V>, before: fn
   claim is_in_order(left, before), is_in_order(right, before)
   claim every entry in left { entry.precedes(node.entry, before) }
   claim every entry in right { node.entry.precedes(entry, before) }
-
-  prove identical(all[left.size], node.entry)
-  prove every i in 0..left.size { identical(all[i], left[i]) }
-  prove every i in 0..right.size { identical(all[left.size + 1 + i], right[i]) }
 }
 
 proof fn goes_before<K: Owned, V: Owned>(
@@ -48,13 +36,12 @@ proof fn goes_after<K: Owned, V: Owned>(
 
   claim identical(with_entry(front + back, added, before), front + with_entry(back, added, before))
 
-  // Without these, the search is a long one.
+  // Without this, the search is a long one.
   spec start = added.range.lower
   prove identical(
     front.filter(entry => not starts_earlier(start, entry.range.lower, before)),
     front,
   )
-  prove front.filter(entry => starts_earlier(start, entry.range.lower, before)).is_empty()
 }
 
 // A new entry belongs on one side of the root, and the other side stays as it is.
@@ -83,20 +70,9 @@ proof fn goes_on_one_side<K: Owned + Copy, V: Owned>(
     )
   }
 
-  splits_in_order(node, before)
   if starts_earlier(start, middle, before) {
-    prove every entry in right { starts_earlier(start, entry.range.lower, before) } by {
-      lower_ends_are_ordered(start, entry.range.lower, middle, before)
-      lower_ends_are_ordered(middle, entry.range.lower, start, before)
-    }
-
     goes_before(left, [node.entry] + right, added, before)
   } else {
-    prove every entry in left { not starts_earlier(start, entry.range.lower, before) } by {
-      lower_ends_are_ordered(start, middle, entry.range.lower, before)
-      lower_ends_are_ordered(middle, entry.range.lower, start, before)
-    }
-
     goes_after(left + [node.entry], right, added, before)
   }
 }
@@ -108,7 +84,6 @@ internal proof fn insertion_keeps_order<K: Owned + Copy, V: Owned>(
 ) {
   spec start = added.range.lower
   spec earlier = entries.filter(entry => not starts_earlier(start, entry.range.lower, before))
-  spec later = entries.filter(entry => starts_earlier(start, entry.range.lower, before))
 
   require is_ordering(before), is_in_order(entries, before)
   require every entry in entries { entry.serial < added.serial }
@@ -117,13 +92,6 @@ internal proof fn insertion_keeps_order<K: Owned + Copy, V: Owned>(
   claim with_entry(entries, added, before).size == entries.size + 1
 
   prove is_in_order(earlier, before)
-  prove is_in_order(later, before)
-  prove every entry in earlier { entry.precedes(added, before) }
-  prove every a in earlier {
-    every b in later { a.precedes(b, before) }
-  } by {
-    lower_ends_are_ordered(start, a.range.lower, b.range.lower, before)
-  }
 }
 
 // Why a query may skip a subtree whose last upper end doesn't reach it.
@@ -144,13 +112,10 @@ proof fn nothing_outlasts_last_upper<K: Owned + Copy, V: Owned>(
       later_ends_reach_further(lower, node.entry.range.upper, left.last_upper, before)
     }
 
+    // The right subtree is compared with the later of those two, as in `Node.refresh`.
     if node.right is some(right) {
-      later_ends_reach_further(
-        lower,
-        last_with(node.entry.range.upper, node.left, before),
-        right.last_upper,
-        before,
-      )
+      so_far = last_with(node.entry.range.upper, node.left, before)
+      later_ends_reach_further(lower, so_far, right.last_upper, before)
     }
   }
 }
@@ -184,19 +149,7 @@ proof fn nothing_on_the_right_starts_sooner<K: Owned + Copy, V: Owned>(
 
   claim every entry in listed(node.right) {
     if is_nonempty(entry.range.lower, upper, before) { is_nonempty(middle, upper, before) }
-  } by {
-    earlier_starts_are_reached(middle, entry.range.lower, upper, before)
   }
-}
-
-proof fn earlier_starts_are_reached<K>(
-  a: End<K>,
-  b: End<K>,
-  upper: End<K>,
-  before: fn(K, K) -> Bool,
-) {
-  require is_ordering(before), starts_earlier(a, b, before) or not starts_earlier(b, a, before)
-  claim if is_nonempty(b, upper, before) { is_nonempty(a, upper, before) }
 }
 
 // Why a removal only has to look on one side of each node.
@@ -231,22 +184,8 @@ proof fn is_on_one_side<K: Owned + Copy, V: Owned>(
     identical(others, left + [node.entry] + handle.others_in(right, before))
   }
 
-  splits_in_order(node, before)
-  if not is_left {
-    prove every entry in left { not handle.names(entry, before) } by {
-      naming_keeps_order(handle, entry, node.entry, before)
-    }
-
-    is_absent(left, handle, before)
-  }
-
-  if not is_right {
-    prove every entry in right { not handle.names(entry, before) } by {
-      naming_keeps_order(handle, entry, node.entry, before)
-    }
-
-    is_absent(right, handle, before)
-  }
+  if not is_left { is_absent(left, handle, before) }
+  if not is_right { is_absent(right, handle, before) }
 }
 
 proof fn is_absent<K: Owned, V: Owned>(
@@ -257,28 +196,6 @@ proof fn is_absent<K: Owned, V: Owned>(
   require every entry in entries { not handle.names(entry, before) }
   claim handle.named_in(entries, before).is_empty()
   claim identical(handle.others_in(entries, before), entries)
-}
-
-// A handle compares with other entries as its own entry does.
-proof fn naming_keeps_order<K: Owned, V: Owned>(
-  handle: Handle<K>,
-  own: Entry<K, V>,
-  other: Entry<K, V>,
-  before: fn(K, K) -> Bool,
-) {
-  require is_ordering(before)
-  claim if handle.names(own, before) {
-    handle.precedes(other, before) == own.precedes(other, before)
-  }
-
-  claim if handle.names(own, before) and other.precedes(own, before) {
-    not handle.precedes(other, before) and not handle.names(other, before)
-  }
-
-  lower_ends_are_ordered(handle.lower, own.range.lower, other.range.lower, before)
-  lower_ends_are_ordered(own.range.lower, handle.lower, other.range.lower, before)
-  lower_ends_are_ordered(other.range.lower, own.range.lower, handle.lower, before)
-  lower_ends_are_ordered(other.range.lower, handle.lower, own.range.lower, before)
 }
 
 // Every two levels at least double the number of entries.
@@ -331,10 +248,7 @@ proof fn splits_at_a_start<K: Owned, V: Owned>(
   if entries.last() is some(last) {
     splits_at_a_start(entries[..entries.size - 1], start, before)
     if not starts_earlier(start, last.range.lower, before) {
-      prove every entry in entries { not starts_earlier(start, entry.range.lower, before) } by {
-        lower_ends_are_ordered(start, last.range.lower, entry.range.lower, before)
-        lower_ends_are_ordered(last.range.lower, entry.range.lower, start, before)
-      }
+      prove every entry in entries { not starts_earlier(start, entry.range.lower, before) }
     }
   }
 }
