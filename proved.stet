@@ -2,15 +2,15 @@
 import ./ends { Range, is_nonempty, is_ordering }
 import ./intervaltree { Handle, IntervalTree }
 
-pub type Change = insert(Range<Int>, Text) | remove(Handle<Int>)
+pub type Change = insert(Range<Int>, Int) | remove(Handle<Int>)
 
 // Each method's claims are about a valid tree. This says that there's no other kind, whatever is
 // inserted or removed, and whichever handles are used.
-pub fn after_changes(changes: [Change], before: fn(Int, Int) -> Bool) -> IntervalTree<Int, Text> {
+pub fn after_changes(changes: [Change], before: fn(Int, Int) -> Bool) -> IntervalTree<Int, Int> {
   claim if is_ordering(before) { result.is_valid(before) }
   claim if is_ordering(before) { 1 << ((result.depth() + 1) / 2) <= result.size + 1 }
 
-  var tree = IntervalTree<Int, Text>.new()
+  var tree = IntervalTree<Int, Int>.new()
   for change in changes {
     match change {
       :insert(range, value) => _ = tree.insert(range, value, before) catch _ { continue }
@@ -25,11 +25,11 @@ pub fn after_changes(changes: [Change], before: fn(Int, Int) -> Bool) -> Interva
 // Removing an entry just inserted gives its value back and restores the contents. The queries'
 // claims say that their answers depend on nothing else.
 pub fn insert_then_remove(
-  edit tree: IntervalTree<Int, Text>,
+  edit tree: IntervalTree<Int, Int>,
   range: Range<Int>,
-  value: Text,
+  value: Int,
   before: fn(Int, Int) -> Bool,
-) -> Text? {
+) -> Int? {
   claim if (old tree).is_valid(before) {
     tree.is_valid(before) and identical(tree.contents(), (old tree).contents())
   }
