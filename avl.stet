@@ -150,6 +150,15 @@ internal fn collect_overlapping<K: Owned + Copy, V: Owned>(
     splits_in_order(node.value, before)
     nothing_outlasts_last_upper(tree, query.lower, before)
     nothing_on_the_right_starts_sooner(node.value, query.upper, before)
+
+    // Stating each skip by itself keeps the search short.
+    if not is_nonempty(query.lower, node.last_upper, before) {
+      prove listed(tree).filter(entry => entry.range.overlaps(query, before)).is_empty()
+    }
+
+    if not is_nonempty(node.entry.range.lower, query.upper, before) {
+      prove listed(node.right).filter(entry => entry.range.overlaps(query, before)).is_empty()
+    }
   }
 
   if not reaches(node.last_upper, query.lower, before) { return }
