@@ -103,7 +103,11 @@ pub fn IntervalTree.overlapping(
   before: fn(K, K) -> Bool,
 ) -> List<read Entry<K, V>> fails InvalidRange {
   from self
-  claim if @is_valid(before) { succeeds == is_nonempty(query.lower, query.upper, before) }
+  claim if @is_valid(before) {
+    succeeds == is_nonempty(query.lower, query.upper, before)
+      and (fails :backwards) == query.is_backwards(before)
+  }
+
   claim if succeeds and @is_valid(before) {
     identical(result, @contents().filter(stored => stored.range.overlaps(query, before)))
   }

@@ -55,6 +55,25 @@ test "a backwards or empty query is refused, even by an empty tree" {
   expect tree.overlapping(Range.open(1, 1), ascending) fails :empty
 }
 
+test "a query is refused for the same reason as an insertion" {
+  low = each(0, 1)
+  high = each(0..=low)
+  range = Range<Int> {
+    lower: each(End.closed(low), End.open(low)),
+    upper: each(End.closed(high), End.open(high)),
+  }
+
+  var tree = IntervalTree<Int, Text>.new()
+  _ = tree.insert(Range.closed(0, 1), "kept", ascending)
+  if high < low {
+    expect tree.overlapping(range, ascending) fails :backwards
+    expect tree.insert(range, "lost", ascending) fails :backwards
+  } else if range != Range.closed(low, low) {
+    expect tree.overlapping(range, ascending) fails :empty
+    expect tree.insert(range, "lost", ascending) fails :empty
+  }
+}
+
 test "an unbounded end is beyond the least and the greatest endpoints" {
   least = Int.min_value()
   greatest = Int.max_value()

@@ -2,6 +2,8 @@
 import ./ends { Range, is_nonempty, is_ordering }
 import ./intervaltree { Handle, IntervalTree }
 
+fn ascending(a: Int, b: Int) -> Bool { a < b }
+
 pub type Change = insert(Range<Int>, Int) | remove(Handle<Int>)
 
 // Each method's claims are about a valid tree. This says that there's no other kind, whatever is
@@ -59,6 +61,23 @@ pub proof fn a_range_with_a_point_is_nonempty(
 ) {
   require is_ordering(before), range.includes(point, before)
   claim is_nonempty(range.lower, range.upper, before)
+}
+
+pub proof fn usual_ranges_are_as_named(a: Int, b: Int, point: Int) {
+  claim Range.closed(a, b).includes(point, ascending) == (a <= point <= b)
+  claim Range.open(a, b).includes(point, ascending) == (a < point < b)
+  claim Range.half_open(a, b).includes(point, ascending) == (a <= point < b)
+}
+
+// This doesn't name `is_nonempty` or `is_backwards`, so it would catch a slip in those.
+pub fn query_half_open(tree: IntervalTree<Int, Int>, start: Int, end: Int) {
+  claim if tree.is_valid(ascending) {
+    succeeds == (start < end)
+      and (fails :empty) == (start == end)
+      and (fails :backwards) == (start > end)
+  }
+
+  _ = tree.overlapping(Range.half_open(start, end), ascending)
 }
 
 // No clash is made up: half-open bookings overlap only if both start before either ends.
