@@ -8,13 +8,16 @@ import ./ends {
 }
 import ./entry { Entry, Handle, is_in_order, with_entry }
 
+// By `is_shallow`, a taller tree would have more entries than a Size can count.
+const max_height = 112
+
 internal type Tree<K: Owned + Copy, V: Owned> = Box<Node<K, V>>?
 
 internal type Node<K: Owned + Copy, V: Owned> {
   entry: Entry<K, V>,
   left: Tree<K, V> = none,
   right: Tree<K, V> = none,
-  height: Int = 1,
+  height: Size = 1,
   last_upper: End<K>,
 }
 
@@ -24,10 +27,10 @@ internal fn insert<K: Owned + Copy, V: Owned>(
   take entry: Entry<K, V>,
   before: fn(K, K) -> Bool,
 ) {
-  claim if is_ordering(before) and is_sound(old tree, before) {
-    is_sound(tree, before) and 0 <= height(tree) - height(old tree) <= 1
-  }
-
+  proved require is_balanced(tree), height(tree) <= max_height
+  claim is_balanced(tree) and 0 <= height(tree) - height(old tree) <= 1
+  claim listed(tree).size == listed(old tree).size + 1
+  claim if is_ordering(before) and is_up_to_date(old tree, before) { is_up_to_date(tree, before) }
   claim if is_ordering(before) and is_in_order(listed(old tree), before) {
     identical(listed(tree), with_entry(listed(old tree), old entry, before))
   }
@@ -56,10 +59,10 @@ internal fn remove<K: Owned + Copy, V: Owned>(
   handle: Handle<K>,
   before: fn(K, K) -> Bool,
 ) -> Entry<K, V>? {
+  proved require is_balanced(tree), height(tree) <= max_height
   claim if result is none { identical(tree, old tree) }
-  claim if is_ordering(before) and is_sound(old tree, before) {
-    is_sound(tree, before) and 0 <= height(old tree) - height(tree) <= 1
-  }
+  claim is_balanced(tree) and 0 <= height(old tree) - height(tree) <= 1
+  claim if is_ordering(before) and is_up_to_date(old tree, before) { is_up_to_date(tree, before) }
 
   spec was_in_order = is_ordering(before) and is_in_order(listed(old tree), before)
   spec named = handle.named_in(listed(old tree), before)
@@ -91,11 +94,11 @@ fn remove_first<K: Owned + Copy, V: Owned>(
   edit tree: Tree<K, V>,
   before: fn(K, K) -> Bool,
 ) -> Entry<K, V>? {
+  proved require is_balanced(tree), height(tree) <= max_height
   claim (result is none) == (old tree is none)
   claim if result is none { identical(tree, old tree) }
-  claim if is_ordering(before) and is_sound(old tree, before) {
-    is_sound(tree, before) and 0 <= height(old tree) - height(tree) <= 1
-  }
+  claim is_balanced(tree) and 0 <= height(old tree) - height(tree) <= 1
+  claim if is_ordering(before) and is_up_to_date(old tree, before) { is_up_to_date(tree, before) }
 
   claim if result is some(first) { identical(listed(old tree), [first] + listed(tree)) }
 
@@ -140,7 +143,7 @@ internal fn collect_overlapping<K: Owned + Copy, V: Owned>(
 ) {
   from tree
   spec is_valid =
-    is_ordering(before) and is_sound(tree, before) and is_in_order(listed(tree), before)
+    is_ordering(before) and is_up_to_date(tree, before) and is_in_order(listed(tree), before)
   claim if is_valid {
     identical(found, old found + listed(tree).filter(entry => entry.range.overlaps(query, before)))
   }
@@ -168,7 +171,7 @@ internal fn collect_overlapping<K: Owned + Copy, V: Owned>(
   collect_overlapping(node.right, query, before, edit found)
 }
 
-fn height<K: Owned + Copy, V: Owned>(tree: Tree<K, V>) -> Int { tree?.height else 0 }
+fn height<K: Owned + Copy, V: Owned>(tree: Tree<K, V>) -> Size { tree?.height else 0 }
 
 // Repairs a node after one of its subtrees has changed, in height by at most one.
 fn rebalance<K: Owned + Copy, V: Owned>(edit node: Box<Node<K, V>>, before: fn(K, K) -> Bool) {
@@ -176,12 +179,13 @@ fn rebalance<K: Owned + Copy, V: Owned>(edit node: Box<Node<K, V>>, before: fn(K
   spec right_height = height(old node.right)
   spec tallest = max(left_height, right_height)
   spec gap = (left_height - right_height).abs()
+  proved require is_balanced(node.left), is_balanced(node.right), gap <= 2, tallest <= max_height
+  claim is_balanced(some(node))
+  claim node.height == tallest + 1 or (gap == 2 and node.height == tallest)
   claim if is_ordering(before)
-      and is_sound(old node.left, before)
-      and is_sound(old node.right, before)
-      and gap <= 2 {
-    is_sound(some(node), before)
-      and (node.height == tallest + 1 or (gap == 2 and node.height == tallest))
+      and is_up_to_date(old node.left, before)
+      and is_up_to_date(old node.right, before) {
+    is_up_to_date(some(node), before)
   }
 
   claim identical(listed(some(node)), listed(some(old node)))
@@ -204,9 +208,13 @@ fn rebalance<K: Owned + Copy, V: Owned>(edit node: Box<Node<K, V>>, before: fn(K
   }
 }
 
-// Lifts a node's right child into its place.
-fn rotate_left<K: Owned + Copy, V: Owned>(edit node: Box<Node<K, V>>, before: fn(K, K) -> Bool) {
-  var child = node.right.take() else panic("the taller side has a node")
+// Lifts a node's right child into its place. The rotations are inline so that the compiler sees, at
+// each call, that the child is there.
+inline fn rotate_left<K: Owned + Copy, V: Owned>(
+  edit node: Box<Node<K, V>>,
+  before: fn(K, K) -> Bool,
+) {
+  var child = node.right.take() else never
   node.right = child.left.take()
   node.refresh(before)
   lowered = replace(edit node, child)
@@ -215,8 +223,11 @@ fn rotate_left<K: Owned + Copy, V: Owned>(edit node: Box<Node<K, V>>, before: fn
 }
 
 // Lifts a node's left child into its place.
-fn rotate_right<K: Owned + Copy, V: Owned>(edit node: Box<Node<K, V>>, before: fn(K, K) -> Bool) {
-  var child = node.left.take() else panic("the taller side has a node")
+inline fn rotate_right<K: Owned + Copy, V: Owned>(
+  edit node: Box<Node<K, V>>,
+  before: fn(K, K) -> Bool,
+) {
+  var child = node.left.take() else never
   node.left = child.right.take()
   node.refresh(before)
   lowered = replace(edit node, child)
@@ -226,7 +237,9 @@ fn rotate_right<K: Owned + Copy, V: Owned>(edit node: Box<Node<K, V>>, before: f
 
 // Works out what a node records about its subtrees.
 fn Node.refresh(edit self, before: fn(K, K) -> Bool) {
-  @height = 1 + max(height(@left), height(@right))
+  // Written as a count, this needs no claim to pass `must only panic explicitly`.
+  @height = max(height(@left), height(@right))
+  @height += 1
 
   // The ends are borrowed, so that only the last of them is copied.
   var last: read End<K> = @entry.range.upper
@@ -243,18 +256,23 @@ internal spec fn listed<K: Owned + Copy, V: Owned>(tree: Tree<K, V>) -> [Entry<K
   listed(node.left) + [node.entry] + listed(node.right)
 }
 
-// Every node is balanced, and what it records about its subtrees is exact.
-internal spec fn is_sound<K: Owned + Copy, V: Owned>(
+// Every node is balanced, and records its real height. This doesn't depend on the ordering.
+internal spec fn is_balanced<K: Owned + Copy, V: Owned>(tree: Tree<K, V>) -> Bool {
+  node = tree else return true
+  is_balanced(node.left)
+    and is_balanced(node.right)
+    and -1 <= height(node.right) - height(node.left) <= 1
+    and node.height == 1 + max(height(node.left), height(node.right))
+}
+
+// Every node records the last upper end in its subtree, and nothing later.
+internal spec fn is_up_to_date<K: Owned + Copy, V: Owned>(
   tree: Tree<K, V>,
   before: fn(K, K) -> Bool,
 ) -> Bool {
-  claim if result { height(tree) >= 0 }
-
   node = tree else return true
-  is_sound(node.left, before)
-    and is_sound(node.right, before)
-    and -1 <= height(node.right) - height(node.left) <= 1
-    and node.height == 1 + max(height(node.left), height(node.right))
+  is_up_to_date(node.left, before)
+    and is_up_to_date(node.right, before)
     and identical(
       node.last_upper,
       last_with(last_with(node.entry.range.upper, node.left, before), node.right, before),

@@ -39,9 +39,9 @@ internal fn check<K>(range: Range<K>, before: fn(K, K) -> Bool) fails InvalidRan
   claim if is_ordering(before) { succeeds == is_nonempty(range.lower, range.upper, before) }
   claim if is_ordering(before) { (fails :backwards) == range.is_backwards(before) }
 
+  :closed(lower) | :open(lower) = range.lower else return
+  :closed(upper) | :open(upper) = range.upper else return
   if reaches(range.upper, range.lower, before) { return }
-  :closed(lower) | :open(lower) = range.lower else never
-  :closed(upper) | :open(upper) = range.upper else never
   fail if before(upper, lower) { InvalidRange.backwards } else { InvalidRange.empty }
 }
 

@@ -3,6 +3,10 @@
 
 pub module
 
+// Each guard has to be provable without claims. One that needs them passes here, but stops the
+// release of a program that adds the package. test/as_a_dependency.sh would catch that.
+must only panic explicitly
+
 import ./avl
 import ./ends { is_nonempty, is_ordering }
 import ./entry { is_in_order, with_entry }
@@ -22,6 +26,9 @@ pub type IntervalTree<K: Owned + Copy, V: Owned> {
   next_serial: Int,
   pub readonly size: Size,
 }
+  // These hold even if the ordering is wrong, which is why a wrong one can't cause a panic.
+  claim avl.is_balanced(@root)
+  claim @size == avl.listed(@root).size
 
 pub fn IntervalTree.new() -> IntervalTree<K, V> {
   claim result.contents().is_empty() and result.size == 0
@@ -61,6 +68,7 @@ pub fn IntervalTree.insert(
     avl.removal_undoes_insertion(@contents(), added, handle, before)
   }
 
+  proof avl.is_shallow(@root)
   avl.insert(edit @root, added, before)
   @next_serial += 1
   @size += 1
@@ -82,6 +90,8 @@ pub fn IntervalTree.remove(edit self, handle: Handle<K>, before: fn(K, K) -> Boo
       }
   }
 
+  if @size == 0 { return none }
+  proof avl.is_shallow(@root)
   removed = try avl.remove(edit @root, handle, before)
   @size -= 1
   removed.into_value()
@@ -134,22 +144,23 @@ pub fn IntervalTree.covering(self, point: K, before: fn(K, K) -> Bool) -> List<r
 
 pub spec fn IntervalTree.contents(self) -> [Entry<K, V>] { avl.listed(@root) }
 
+// How many entries have ever been inserted.
+pub spec fn IntervalTree.insertions(self) -> Int { @next_serial }
+
 // True of a new tree under any ordering, and kept by every call that's given that ordering.
 pub spec fn IntervalTree.is_valid(self, before: fn(K, K) -> Bool) -> Bool {
   is_ordering(before)
-    and avl.is_sound(@root, before)
+    and avl.is_up_to_date(@root, before)
     and is_in_order(@contents(), before)
-    and @size == @contents().size
     and every stored in @contents() { stored.serial < @next_serial }
 }
 
 // The number of nodes in the longest descent.
 pub spec fn IntervalTree.depth(self) -> Int { avl.depth(@root) }
 
-// A tree of n entries is at most 2 * log2(n + 1) deep.
-pub proof fn IntervalTree.is_shallow(self, before: fn(K, K) -> Bool) {
-  require @is_valid(before)
+// Any tree of n entries is at most 2 * log2(n + 1) deep, whatever orderings it was given.
+pub proof fn IntervalTree.is_shallow(self) {
   claim 1 << ((@depth() + 1) / 2) <= @size + 1
 
-  avl.is_shallow(@root, before)
+  avl.is_shallow(@root)
 }

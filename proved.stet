@@ -10,7 +10,6 @@ pub type Change = insert(Range<Int>, Int) | remove(Handle<Int>)
 // inserted or removed, and whichever handles are used.
 pub fn after_changes(changes: [Change], before: fn(Int, Int) -> Bool) -> IntervalTree<Int, Int> {
   claim if is_ordering(before) { result.is_valid(before) }
-  claim if is_ordering(before) { 1 << ((result.depth() + 1) / 2) <= result.size + 1 }
 
   var tree = IntervalTree<Int, Int>.new()
   for change in changes {
@@ -20,8 +19,34 @@ pub fn after_changes(changes: [Change], before: fn(Int, Int) -> Bool) -> Interva
     }
   }
 
-  proof if is_ordering(before) { tree.is_shallow(before) }
   tree
+}
+
+pub type Call =
+  | insert(Range<Int>, Int)
+  | remove(Handle<Int>)
+  | entries
+  | covering(Int)
+  | overlapping(Range<Int>)
+
+// No series of calls panics or runs forever. Nothing is asked of `before` or of the handles. The
+// prover can't rule out running out of stack, but `IntervalTree.is_shallow` limits the depth.
+pub fn make_calls(calls: [Call], before: fn(Int, Int) -> Bool) {
+  claim never panics except ["deep recursion"]
+  claim terminates
+
+  var tree = IntervalTree<Int, Int>.new()
+  for done, call in calls {
+    invariant tree.size <= tree.insertions() <= done
+
+    match call {
+      :insert(range, value) => _ = tree.insert(range, value, before) catch _ { continue }
+      :remove(handle) => _ = tree.remove(handle, before)
+      :entries => _ = tree.entries().map(found => found.handle())
+      :covering(point) => _ = tree.covering(point, before)
+      :overlapping(range) => _ = tree.overlapping(range, before) catch _ { continue }
+    }
+  }
 }
 
 // Removing an entry just inserted gives its value back and restores the contents. The queries'

@@ -100,7 +100,7 @@ proof fn nothing_outlasts_last_upper<K: Owned + Copy, V: Owned>(
   lower: End<K>,
   before: fn(K, K) -> Bool,
 ) {
-  require is_ordering(before), is_sound(tree, before)
+  require is_ordering(before), is_up_to_date(tree, before)
   claim if tree is some(root) and not is_nonempty(lower, root.last_upper, before) {
     every entry in listed(tree) { not is_nonempty(lower, entry.range.upper, before) }
   }
@@ -199,17 +199,14 @@ proof fn is_absent<K: Owned, V: Owned>(
 }
 
 // Every two levels at least double the number of entries.
-internal proof fn is_shallow<K: Owned + Copy, V: Owned>(
-  tree: Tree<K, V>,
-  before: fn(K, K) -> Bool,
-) {
-  require is_sound(tree, before)
+internal proof fn is_shallow<K: Owned + Copy, V: Owned>(tree: Tree<K, V>) {
+  require is_balanced(tree)
   claim depth(tree) == height(tree)
   claim 1 << ((depth(tree) + 1) / 2) <= listed(tree).size + 1
 
   if tree is some(node) {
-    is_shallow(node.left, before)
-    is_shallow(node.right, before)
+    is_shallow(node.left)
+    is_shallow(node.right)
   }
 }
 

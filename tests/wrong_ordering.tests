@@ -1,0 +1,40 @@
+// A wrong ordering gives wrong answers, but it mustn't cause a panic, lose an entry, or let a
+// handle remove another's entry.
+import intervaltree { Handle, IntervalTree, Range }
+import random
+
+// Inserts and removes at random. Each entry's value is its handle's position in `handles`.
+fn expect_no_harm(seed: u32, endpoints: [F64], before: fn(F64, F64) -> Bool) {
+  var rng = random.new(Int(seed)), tree = IntervalTree<F64, Int>.new()
+  var handles = List<Handle<F64>>(), stored = List<Int>()
+  for _ in 0..200 {
+    lower = endpoints[rng.below(endpoints.size)]
+    range = Range.closed(lower, endpoints[rng.below(endpoints.size)])
+    _ = tree.covering(lower, before)
+    _ = tree.overlapping(range, before) catch _ { continue }
+    handles.push(tree.insert(range, handles.size, before) catch _ { continue })
+    stored.push(handles.size - 1)
+
+    pick = rng.below(handles.size)
+    if tree.remove(handles[pick], before) is some(value) {
+      expect value == pick and stored.has(pick)
+      stored.retain(other => other != pick)
+    }
+
+    expect tree.size == stored.size
+    expect tree.entries().map(found => found.value).sorted() == stored
+  }
+}
+
+test "an ordering that answers at random does no harm" (seed: u32) {
+  var coin = random.new(Int(seed) + 1)
+  expect_no_harm(seed, [0.0], (_, _) => coin.below(2) == 0)
+}
+
+test "an ordering that isn't strict does no harm" (seed: u32) {
+  expect_no_harm(seed, [0.0, 1.0, 2.0, 3.0], (a, b) => a <= b)
+}
+
+test "NaN endpoints do no harm" (seed: u32) {
+  expect_no_harm(seed, [0.0, 1.0, 2.0, 3.0, 0.0 / 0.0], (a, b) => a < b)
+}
