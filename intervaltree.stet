@@ -30,6 +30,9 @@ pub type IntervalTree<K: Owned + Copy, V: Owned> {
   claim avl.is_balanced(@root)
   claim @size == avl.listed(@root).size
 
+  // No method, even one that's added later, may start the numbering again and revive old handles.
+  claim every pub method { @next_serial >= old @next_serial }
+
 pub fn IntervalTree.new() -> IntervalTree<K, V> {
   claim result.contents().is_empty() and result.size == 0
 
@@ -50,10 +53,13 @@ pub fn IntervalTree.insert(
       and (fails :backwards) == (old range).is_backwards(before)
   }
 
+  claim if succeeds { not (old self).has_issued(result) and @has_issued(result) }
+
   // The contents gain one entry with this range and value, and the handle names it and no other.
   spec expected = Entry.of(old range, old value, old @next_serial)
   claim if succeeds and (old self).is_valid(before) {
     identical(@contents(), with_entry((old self).contents(), expected, before))
+      and identical(result, expected.handle())
       and result.names(expected, before)
       and (every other in (old self).contents() { not result.names(other, before) })
       and identical(result.others_in(@contents(), before), (old self).contents())
@@ -79,7 +85,7 @@ pub fn IntervalTree.insert(
 pub fn IntervalTree.remove(edit self, handle: Handle<K>, before: fn(K, K) -> Bool) -> V? {
   spec earlier = (old self).contents()
   spec named = handle.named_in(earlier, before)
-  claim if result is none { identical(self, old self) }
+  claim if result is none { identical(self, old self) } else { @size == old @size - 1 }
   claim if (old self).is_valid(before) {
     @is_valid(before)
       and identical(@contents(), handle.others_in(earlier, before))
@@ -146,6 +152,11 @@ pub spec fn IntervalTree.contents(self) -> [Entry<K, V>] { avl.listed(@root) }
 
 // How many entries have ever been inserted.
 pub spec fn IntervalTree.insertions(self) -> Int { @next_serial }
+
+// Whether the handle's number has been given out. Each insertion takes a new one.
+pub spec fn IntervalTree.has_issued(self, handle: Handle<K>) -> Bool {
+  handle.serial < @next_serial
+}
 
 // True of a new tree under any ordering, and kept by every call that's given that ordering.
 pub spec fn IntervalTree.is_valid(self, before: fn(K, K) -> Bool) -> Bool {

@@ -1,3 +1,4 @@
+import random
 import ./number_line { ascending, ends_below, first_step, has_a_step, includes, share_a_step }
 
 fn values<K: Owned, V: Owned + Copy>(entries: [read Entry<K, V>]) -> List<V> {
@@ -113,6 +114,27 @@ test "a handle stays dead after the tree has been emptied" {
   expect tree.remove(stale, ascending) == "first"
   _ = tree.insert(Range.closed(1, 2), "second", ascending)
   expect tree.remove(stale, ascending) is none
+}
+
+test "a result's handle removes that result, among many that tie" (seed: u32) {
+  var rng = random.new(Int(seed)), tree = IntervalTree<Int, Int>.new()
+  var handles = List<Handle<Int>>(), gone = List<Int>()
+  for _ in 0..100 {
+    for _ in 0..2 {
+      handles.push(tree.insert(Range.closed(rng.below(3), 3), handles.size, ascending))
+    }
+
+    found = tree.covering(3, ascending)
+    expect found.all(result => result.handle() == handles[result.value])
+    pick = rng.below(found.size)
+    (handle, value) = (found[pick].handle(), found[pick].value)
+    others = values(found).filter(other => other != value)
+    expect tree.remove(handle, ascending) == value
+
+    gone.push(value)
+    for stale in gone { expect tree.remove(handles[stale], ascending) is none }
+    expect values(tree.entries()) == others
+  }
 }
 
 unique type Ticket { seat: Int }

@@ -1,6 +1,7 @@
 // This file is only here for its proofs. The package's users can't import it.
 import ./ends { Range, is_nonempty, is_ordering }
-import ./intervaltree { Handle, IntervalTree }
+import ./entry { is_in_order }
+import ./intervaltree { Entry, Handle, IntervalTree }
 
 fn ascending(a: Int, b: Int) -> Bool { a < b }
 
@@ -65,6 +66,98 @@ pub fn insert_then_remove(
 
   handle = tree.insert(range, value, before)
   tree.remove(handle, before)
+}
+
+// A booking that was canceled once can't cancel another. Whatever happens in between, the second
+// removal finds nothing.
+pub fn remove_twice(
+  edit tree: IntervalTree<Int, Int>,
+  handle: Handle<Int>,
+  changes: [Change],
+  before: fn(Int, Int) -> Bool,
+) -> Int? {
+  claim if (old tree).is_valid(before) { result is none }
+
+  _ = try tree.remove(handle, before)
+  for change in changes {
+    invariant if (old tree).is_valid(before) {
+      tree.is_valid(before)
+        and tree.has_issued(handle)
+        and every stored in tree.contents() { not handle.names(stored, before) }
+    }
+
+    match change {
+      :insert(range, value) => _ = tree.insert(range, value, before) catch _ { continue }
+      :remove(other) => _ = tree.remove(other, before)
+    }
+  }
+
+  tree.remove(handle, before)
+}
+
+// An entry stays until it's removed, and its handle still finds it, however many others come and
+// go. Every other handle from this tree has another serial, by `insert`'s claim on `has_issued`.
+pub fn insert_and_remove_later(
+  edit tree: IntervalTree<Int, Int>,
+  range: Range<Int>,
+  value: Int,
+  changes: [Change],
+  before: fn(Int, Int) -> Bool,
+) -> Int? {
+  claim if (old tree).is_valid(before) and succeeds { result == value }
+
+  spec added = Entry.of(range, value, tree.insertions())
+  handle = tree.insert(range, value, before)
+  for change in changes {
+    invariant if (old tree).is_valid(before) {
+      tree.is_valid(before) and tree.contents().has(added)
+    }
+
+    match change {
+      :insert(other_range, other) => _ = tree.insert(other_range, other, before) catch _ {
+        continue
+      }
+      :remove(other) => if other.serial != handle.serial { _ = tree.remove(other, before) }
+    }
+  }
+
+  tree.remove(handle, before)
+}
+
+// The `handle()` of a query's result removes that result, and leaves every other entry in place.
+pub fn remove_a_result(
+  edit tree: IntervalTree<Int, Int>,
+  query: Range<Int>,
+  pick: Size,
+  before: fn(Int, Int) -> Bool,
+) -> Int? {
+  spec earlier = (old tree).contents()
+  spec results = earlier.filter(stored => stored.range.overlaps(query, before))
+  claim if (old tree).is_valid(before) and succeeds and pick < results.size {
+    result == results[pick].value
+      and identical(tree.contents(), earlier.filter(stored => not identical(stored, results[pick])))
+      and tree.size == (old tree).size - 1
+  }
+
+  handle = try tree.overlapping(query, before).get(pick)?.handle()
+  proof if tree.is_valid(before) { names_only_its_entry(earlier, results[pick], before) }
+  tree.remove(handle, before)
+}
+
+proof fn names_only_its_entry(
+  entries: [Entry<Int, Int>],
+  found: Entry<Int, Int>,
+  before: fn(Int, Int) -> Bool,
+) {
+  require is_ordering(before), is_in_order(entries, before), entries.has(found)
+  claim identical(
+    found.handle().others_in(entries, before),
+    entries.filter(stored => not identical(stored, found)),
+  )
+
+  prove every stored in entries {
+    found.handle().names(stored, before) == identical(stored, found)
+  }
 }
 
 // No clash is missed: two ranges that include the same point always overlap.
