@@ -3,8 +3,8 @@
 part proofs/avl
 
 import ./ends {
-  End, Range, ends_before, ends_earlier, is_nonempty, is_ordering, reaches, starts_before,
-  starts_earlier,
+  End, Range, comparisons, ends_before, ends_earlier, is_nonempty, is_ordering, reaches,
+  starts_before, starts_earlier,
 }
 import ./entry { Entry, Handle, is_in_order, with_entry }
 
@@ -30,6 +30,7 @@ internal fn insert<K: Owned + Copy, V: Owned>(
   proved require is_balanced(tree), height(tree) <= max_height
   claim is_balanced(tree) and 0 <= height(tree) - height(old tree) <= 1
   claim listed(tree).size == listed(old tree).size + 1
+  claim comparisons() <= 9 * height(old tree)
   claim if is_ordering(before) and is_up_to_date(old tree, before) { is_up_to_date(tree, before) }
   claim if is_ordering(before) and is_in_order(listed(old tree), before) {
     identical(listed(tree), with_entry(listed(old tree), old entry, before))
@@ -62,6 +63,7 @@ internal fn remove<K: Owned + Copy, V: Owned>(
   proved require is_balanced(tree), height(tree) <= max_height
   claim if result is none { identical(tree, old tree) }
   claim is_balanced(tree) and 0 <= height(old tree) - height(tree) <= 1
+  claim comparisons() <= 10 * height(old tree)
   claim if is_ordering(before) and is_up_to_date(old tree, before) { is_up_to_date(tree, before) }
 
   spec was_in_order = is_ordering(before) and is_in_order(listed(old tree), before)
@@ -95,6 +97,7 @@ fn remove_first<K: Owned + Copy, V: Owned>(
   before: fn(K, K) -> Bool,
 ) -> Entry<K, V>? {
   proved require is_balanced(tree), height(tree) <= max_height
+  claim comparisons() <= 8 * height(old tree)
   claim (result is none) == (old tree is none)
   claim if result is none { identical(tree, old tree) }
   claim is_balanced(tree) and 0 <= height(old tree) - height(tree) <= 1
@@ -180,6 +183,7 @@ fn rebalance<K: Owned + Copy, V: Owned>(edit node: Box<Node<K, V>>, before: fn(K
   spec tallest = max(left_height, right_height)
   spec gap = (left_height - right_height).abs()
   proved require is_balanced(node.left), is_balanced(node.right), gap <= 2, tallest <= max_height
+  claim comparisons() <= 8
   claim is_balanced(some(node))
   claim node.height == tallest + 1 or (gap == 2 and node.height == tallest)
   claim if is_ordering(before)

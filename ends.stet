@@ -141,3 +141,9 @@ internal spec fn ends_earlier<K>(first: End<K>, second: End<K>, before: fn(K, K)
   :closed(b) | :open(b) = second else return true
   before(a, b) or (not before(b, a) and first is :open(_) and second is :closed(_))
 }
+
+// The measure of time in the claims: how many times a call has compared two ends. That includes the
+// unbounded ones, which never get as far as `before`.
+pub spec fn comparisons() -> Int {
+  reaches.calls.size + starts_before.calls.size + ends_before.calls.size
+}

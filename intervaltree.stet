@@ -8,7 +8,7 @@ pub module
 must only panic explicitly
 
 import ./avl
-import ./ends { is_nonempty, is_ordering }
+import ./ends { comparisons, is_nonempty, is_ordering }
 import ./entry { is_in_order, with_entry }
 
 pub type End<K> = ends.End<K>
@@ -46,6 +46,7 @@ pub fn IntervalTree.insert(
   take value: V,
   before: fn(K, K) -> Bool,
 ) -> Handle<K> fails InvalidRange {
+  claim comparisons() <= 1 + 9 * (old self).depth()
   claim if fails { identical(self, old self) }
   claim if (old self).is_valid(before) {
     @is_valid(before)
@@ -85,6 +86,7 @@ pub fn IntervalTree.insert(
 pub fn IntervalTree.remove(edit self, handle: Handle<K>, before: fn(K, K) -> Bool) -> V? {
   spec earlier = (old self).contents()
   spec named = handle.named_in(earlier, before)
+  claim comparisons() <= 10 * (old self).depth()
   claim if result is none { identical(self, old self) } else { @size == old @size - 1 }
   claim if (old self).is_valid(before) {
     @is_valid(before)
