@@ -1,6 +1,6 @@
 // An AVL tree of entries, sorted by lower end and then by age. Each node records the last upper end
 // in its subtree, which lets a query skip subtrees that end too early.
-part proofs/avl
+part proofs/avl, proofs/cost
 
 import ./ends {
   End, Range, comparisons, ends_before, ends_earlier, is_nonempty, is_ordering, reaches,
@@ -147,6 +147,7 @@ internal fn collect_overlapping<K: Owned + Copy, V: Owned>(
   from tree
   spec is_valid =
     is_ordering(before) and is_up_to_date(tree, before) and is_in_order(listed(tree), before)
+  claim if is_ordering(before) { comparisons() <= search_cost(tree, query, before) }
   claim if is_valid {
     identical(found, old found + listed(tree).filter(entry => entry.range.overlaps(query, before)))
   }
@@ -299,4 +300,19 @@ internal spec fn depth<K: Owned + Copy, V: Owned>(tree: Tree<K, V>) -> Int {
 
   node = tree else return 0
   1 + max(depth(node.left), depth(node.right))
+}
+
+// How many comparisons a query may make. `search_is_cheap` limits this by the number of results.
+internal spec fn search_cost<K: Owned + Copy, V: Owned>(
+  tree: Tree<K, V>,
+  query: Range<K>,
+  before: fn(K, K) -> Bool,
+) -> Int {
+  claim result >= 0
+
+  node = tree else return 0
+  if not is_nonempty(query.lower, node.last_upper, before) { return 1 }
+  left = search_cost(node.left, query, before)
+  if not is_nonempty(node.entry.range.lower, query.upper, before) { return 2 + left }
+  3 + left + search_cost(node.right, query, before)
 }

@@ -130,6 +130,9 @@ pub fn IntervalTree.overlapping(
     identical(result, @contents().filter(stored => stored.range.overlaps(query, before)))
   }
 
+  claim if succeeds and @is_valid(before) { comparisons() <= 2 + 4 * @depth() * (result.size + 1) }
+
+  proof if @is_valid(before) { avl.search_is_cheap(@root, query, before) }
   ends.check(query, before)
   var found = List<read Entry<K, V>>()
   avl.collect_overlapping(@root, query, before, edit found)
@@ -141,6 +144,12 @@ pub fn IntervalTree.covering(self, point: K, before: fn(K, K) -> Bool) -> List<r
   from self
   claim if @is_valid(before) {
     identical(result, @contents().filter(stored => stored.range.includes(point, before)))
+  }
+
+  claim if @is_valid(before) { comparisons() <= 1 + 4 * @depth() * (result.size + 1) }
+
+  proof if @is_valid(before) {
+    avl.search_is_cheap(@root, Range.closed(point, point), before)
   }
 
   var found = List<read Entry<K, V>>()

@@ -1,0 +1,91 @@
+// Why a query costs one descent for each result, and one more.
+part of avl
+
+// The descents that a query may make. There's one for each result, and one more to find where the
+// entries begin to start too late, if any do.
+spec fn descents<K: Owned, V: Owned>(
+  entries: [Entry<K, V>],
+  query: Range<K>,
+  before: fn(K, K) -> Bool,
+) -> Int {
+  results = entries.filter(entry => entry.range.overlaps(query, before)).size
+  if start_in_time(entries, query, before) { results } else { results + 1 }
+}
+
+spec fn start_in_time<K: Owned, V: Owned>(
+  entries: [Entry<K, V>],
+  query: Range<K>,
+  before: fn(K, K) -> Bool,
+) -> Bool {
+  every entry in entries { is_nonempty(entry.range.lower, query.upper, before) }
+}
+
+internal proof fn search_is_cheap<K: Owned + Copy, V: Owned>(
+  tree: Tree<K, V>,
+  query: Range<K>,
+  before: fn(K, K) -> Bool,
+) {
+  spec results = listed(tree).filter(entry => entry.range.overlaps(query, before))
+
+  require is_ordering(before), is_up_to_date(tree, before), is_in_order(listed(tree), before)
+
+  claim search_cost(tree, query, before) <= 1 + 4 * depth(tree) * (results.size + 1)
+
+  costs_its_descents(tree, depth(tree), query, before)
+}
+
+// A descent costs four comparisons a level: three at the node, and one to skip the other subtree.
+proof fn costs_its_descents<K: Owned + Copy, V: Owned>(
+  tree: Tree<K, V>,
+  levels: Int,
+  query: Range<K>,
+  before: fn(K, K) -> Bool,
+) {
+  spec all = descents(listed(tree), query, before)
+
+  require is_ordering(before), is_up_to_date(tree, before), is_in_order(listed(tree), before)
+  require depth(tree) <= levels
+
+  claim search_cost(tree, query, before) <= 1 + 4 * levels * all
+
+  if tree is some(node) and is_nonempty(query.lower, node.last_upper, before) {
+    spec left = descents(listed(node.left), query, before)
+    spec right = descents(listed(node.right), query, before)
+    splits_in_order(node.value, before)
+    something_ends_at_last_upper(tree, query.lower, before)
+    prove all >= 1
+    costs_its_descents(node.left, levels - 1, query, before)
+    if is_nonempty(node.entry.range.lower, query.upper, before) {
+      // Nothing on the left starts too late, so only the right can need the extra descent.
+      prove start_in_time(listed(node.left), query, before)
+      prove left + right <= all
+      costs_its_descents(node.right, levels - 1, query, before)
+      one_more_level(levels, left, right, all)
+    } else {
+      prove left <= all
+      one_more_level(levels, left, 0, all)
+    }
+  }
+}
+
+proof fn one_more_level(levels: Int, left: Int, right: Int, all: Int) {
+  require levels >= 1, all >= 1, left + right <= all
+  claim 4 + 4 * (levels - 1) * left + 4 * (levels - 1) * right <= 4 * levels * all
+}
+
+// Why a subtree that isn't skipped is worth entering.
+proof fn something_ends_at_last_upper<K: Owned + Copy, V: Owned>(
+  tree: Tree<K, V>,
+  lower: End<K>,
+  before: fn(K, K) -> Bool,
+) {
+  require is_up_to_date(tree, before)
+  claim if tree is some(root) and is_nonempty(lower, root.last_upper, before) {
+    any entry in listed(tree) { is_nonempty(lower, entry.range.upper, before) }
+  }
+
+  if tree is some(node) {
+    something_ends_at_last_upper(node.left, lower, before)
+    something_ends_at_last_upper(node.right, lower, before)
+  }
+}
