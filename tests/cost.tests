@@ -1,5 +1,5 @@
-// Counts the calls of the ordering. Every node that an operation passes has bounded ends here, so
-// it costs at least one call, and the count is a measure of time that's the same on every machine.
+// Counts the calls of the ordering, which is a measure of time that's the same on every machine.
+// An unbounded end costs no call, so test/against_a_scan.stet times those by the clock.
 import intervaltree { Handle, IntervalTree, Range }
 import random
 
@@ -8,7 +8,18 @@ const size = 4096
 // An AVL tree with 18 levels has at least 6,764 nodes.
 const levels = 17
 
-type Shape = rising | falling | zigzag | scattered | nested | identical | a_few_long
+type Shape =
+  | rising
+  | falling
+  | zigzag
+  | scattered
+  | nested
+  | identical
+  | a_few_long
+  | no_start
+  | no_end
+  | a_few_unbounded
+  | far_apart
 
 fn nth_range(shape: Shape, n: Int) -> Range<Int> {
   match shape {
@@ -19,6 +30,13 @@ fn nth_range(shape: Shape, n: Int) -> Range<Int> {
     :nested => Range.closed(n / 2, size - n / 2)
     :identical => Range.closed(100, 200)
     :a_few_long => Range.closed(n, if n % 500 == 0 { size } else { n })
+    :no_start => Range { lower: :unbounded, upper: :open(n * 1237 % size) }
+    :no_end => Range { lower: :open(n * 1237 % size), upper: :unbounded }
+    :a_few_unbounded => Range {
+      lower: if n % 700 == 0 { :unbounded } else { :closed(n) },
+      upper: if n % 500 == 0 { :unbounded } else { :closed(n) },
+    }
+    :far_apart => nth_range(:rising, if n % 2 == 0 { -n } else { size + n })
   }
 }
 
@@ -50,10 +68,21 @@ fn expect_cheap_queries(tree: IntervalTree<Int, Int>) {
     covering = tree.covering(at, (a, b) => counted(edit calls, a, b))
     expect calls <= 4 * levels * (covering.size + 1)
 
-    calls = 0
-    overlapping = tree.overlapping(Range.open(at, at + 3), (a, b) => counted(edit calls, a, b))
-    expect calls <= 1 + 4 * levels * (overlapping.size + 1)
+    expect_cheap_overlap(tree, Range.open(at, at + 3))
   }
+
+  // A wide query only has a tight limit if it finds little, so these end near the outer entries.
+  for margin in -2..4 {
+    expect_cheap_overlap(tree, Range { lower: :unbounded, upper: :closed(margin) })
+    expect_cheap_overlap(tree, Range { lower: :closed(size - margin), upper: :unbounded })
+    expect_cheap_overlap(tree, Range.open(-margin, size + margin))
+  }
+}
+
+fn expect_cheap_overlap(tree: IntervalTree<Int, Int>, query: Range<Int>) {
+  var calls = 0
+  found = tree.overlapping(query, (a, b) => counted(edit calls, a, b))
+  expect calls <= 1 + 4 * levels * (found.size + 1)
 }
 
 test "every call is logarithmic, whatever the ranges and their order" {
