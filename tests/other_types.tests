@@ -1,0 +1,111 @@
+// Runs trees of other types against a list, at a size where they rotate and remove inner nodes. The
+// model's endpoints are small integers, which each test turns into its own type in the same order.
+import intervaltree { End, Handle, IntervalTree, Range }
+import random
+import ../number_line { ends_below, first_step, has_a_step, includes, share_a_step }
+
+const places = 8
+
+// It can't be copied, and it owns memory that a faulty move would lose or free twice.
+unique type Ticket { name: Text }
+
+data Row { range: Range<Int>, id: Int }
+
+fn name_of(row: Row) -> Text { "the ticket that was sold as number {row.id}" }
+
+// Each place has several spellings, which the ordering can't tell apart.
+fn spelled<K: Owned + Copy>(place: Int, spellings: [List<K>], edit rng: random.Rng) -> K {
+  spellings[place][rng.below(spellings[place].size)]
+}
+
+fn spelled_end<K: Owned + Copy>(
+  end: End<Int>,
+  spellings: [List<K>],
+  edit rng: random.Rng,
+) -> End<K> {
+  match end {
+    :closed(place) => :closed(spelled(place, spellings, edit rng))
+    :open(place) => :open(spelled(place, spellings, edit rng))
+    :unbounded => :unbounded
+  }
+}
+
+fn spelled_range<K: Owned + Copy>(
+  range: Range<Int>,
+  spellings: [List<K>],
+  edit rng: random.Rng,
+) -> Range<K> {
+  lower = spelled_end(range.lower, spellings, edit rng)
+  Range { lower, upper: spelled_end(range.upper, spellings, edit rng) }
+}
+
+fn expect_same_as_a_list<K: Owned + Copy>(
+  seed: u32,
+  spellings: [List<K>],
+  before: fn(K, K) -> Bool,
+) {
+  ends = ends_below(places)
+  var rng = random.new(Int(seed)), tree = IntervalTree<K, Ticket>.new()
+  var model = List<Row>(), handles = List<Handle<K>>()
+
+  // It grows to about 80 entries, and then shrinks to none.
+  for step in 0..300 {
+    range = Range { lower: ends[rng.below(ends.size)], upper: ends[rng.below(ends.size)] }
+    query = spelled_range(range, spellings, edit rng)
+    if step < 180 {
+      row = Row { range, id: handles.size }
+      if has_a_step(range) {
+        handles.push(tree.insert(query, Ticket { name: name_of(row) }, before))
+        model.push(row)
+      } else {
+        expect tree.insert(query, Ticket { name: "refused" }, before) fails
+      }
+    }
+
+    if (step >= 180 or step % 8 == 7) and not model.is_empty() {
+      row = model.remove(rng.below(model.size))
+      expect tree.remove(handles[row.id], before)?.name == name_of(row)
+      expect tree.remove(handles[row.id], before) is none
+    }
+
+    rows = model.sorted_by(row => first_step(row.range.lower))
+    expect tree.size == rows.size
+    expect tree.entries().map(found => found.value.name) == rows.map(name_of)
+
+    place = rng.below(places)
+    covering = tree.covering(spelled(place, spellings, edit rng), before)
+    expect covering.map(found => found.value.name)
+      == rows.filter(row => includes(row.range, place)).map(name_of)
+    if has_a_step(range) {
+      expect tree.overlapping(query, before).map(found => found.value.name)
+        == rows.filter(row => share_a_step(row.range, range)).map(name_of)
+    }
+  }
+}
+
+test "Text endpoints, in either case, answer as a list does" (seed: u32) {
+  long = "e".repeat(100)
+  words: List<Text> = ["", "a", "ab", "b", "{long}a", "{long}b", "z", "é"]
+  spellings = words.map(word => [word, word.upper_ascii()].map(spelling => spelling))
+  expect_same_as_a_list(seed, spellings, (a, b) => a.lower_ascii() < b.lower_ascii())
+}
+
+test "float endpoints, with both zeros and both infinities, answer as a list does" (seed: u32) {
+  spellings: List<List<F64>> = [
+    [-F64.infinity()],
+    [-F64.max_value()],
+    [-0.0, 0.0],
+    [F64.from_bits(1)],
+    [1.0],
+    [1.0 + F64.epsilon()],
+    [F64.max_value()],
+    [F64.infinity()],
+  ]
+
+  expect_same_as_a_list(seed, spellings, (a, b) => a < b)
+}
+
+test "a descending ordering answers as a list does" (seed: u32) {
+  spellings = List.filled_by(places, place => List.filled(1, -Int(place)))
+  expect_same_as_a_list(seed, spellings, (a, b) => a > b)
+}
