@@ -7,40 +7,30 @@ fn ascending(a: Int, b: Int) -> Bool { a < b }
 
 pub type Change = insert(Range<Int>, Int) | remove(Handle<Int>)
 
-// Each method's claims are about a valid tree. This says that there's no other kind, whatever is
-// inserted or removed, and whichever handles are used.
-pub fn after_changes(changes: [Change], before: fn(Int, Int) -> Bool) -> IntervalTree<Int, Int> {
-  claim if is_ordering(before) { result.is_valid(before) }
-
-  var tree = IntervalTree<Int, Int>.new()
-  for change in changes {
-    match change {
-      :insert(range, value) => _ = tree.insert(range, value, before) catch _ { continue }
-      :remove(handle) => _ = tree.remove(handle, before)
-    }
-  }
-
-  tree
-}
-
-pub type Call =
-  | insert(Range<Int>, Int)
-  | remove(Handle<Int>)
+pub type Call<K: Owned, V: Owned> =
+  | insert(Range<K>, V)
+  | remove(Handle<K>)
   | entries
-  | covering(Int)
-  | overlapping(Range<Int>)
+  | covering(K)
+  | overlapping(Range<K>)
 
 // No series of calls panics or runs forever. Nothing is asked of `before` or of the handles. The
 // prover can't rule out running out of stack, but `IntervalTree.is_shallow` limits the depth.
-pub fn make_calls(calls: [Call], before: fn(Int, Int) -> Bool) {
+fn make_calls<K: Owned + Copy, V: Owned>(
+  take calls: List<Call<K, V>>,
+  before: fn(K, K) -> Bool,
+) -> IntervalTree<K, V> {
   claim never panics except ["deep recursion"]
   claim terminates
 
-  var tree = IntervalTree<Int, Int>.new()
-  for done, call in calls {
+  // Each method's claims are about a valid tree. This says that there's no other kind.
+  claim if is_ordering(before) { result.is_valid(before) }
+
+  var tree = IntervalTree<K, V>.new()
+  for done, call in take calls {
     invariant tree.size <= tree.insertions() <= done
 
-    match call {
+    match take call {
       :insert(range, value) => _ = tree.insert(range, value, before) catch _ { continue }
       :remove(handle) => _ = tree.remove(handle, before)
       :entries => _ = tree.entries().map(found => found.handle())
@@ -48,6 +38,25 @@ pub fn make_calls(calls: [Call], before: fn(Int, Int) -> Bool) {
       :overlapping(range) => _ = tree.overlapping(range, before) catch _ { continue }
     }
   }
+
+  tree
+}
+
+// Generic code is proved just for the types that it's used with. These three have the claims of
+// `make_calls`, and of every method, proved for theirs.
+
+pub fn with_ints(take calls: List<Call<Int, Int>>, before: fn(Int, Int) -> Bool) {
+  _ = make_calls(calls, before)
+}
+
+pub unique type Ticket { name: Text }
+
+pub fn with_texts(take calls: List<Call<Text, Ticket>>, before: fn(Text, Text) -> Bool) {
+  _ = make_calls(calls, before)
+}
+
+pub fn with_floats(take calls: List<Call<F64, Text>>, before: fn(F64, F64) -> Bool) {
+  _ = make_calls(calls, before)
 }
 
 // Removing an entry just inserted gives its value back and restores the contents. The queries'
@@ -208,4 +217,10 @@ pub proof fn half_open_ranges_overlap_at_a_point(a: Int, b: Int, c: Int, d: Int)
 }
 
 // The claims that ask for an ordering aren't about nothing.
-pub proof fn less_than_is_an_ordering() { claim is_ordering<Int>((a, b) => a < b) }
+pub proof fn less_than_is_an_ordering() {
+  claim is_ordering<Int>((a, b) => a < b)
+  claim is_ordering<Text>((a, b) => a < b)
+
+  // For floats it isn't one, until NaN is given a place.
+  claim is_ordering<F64>((a, b) => a < b or (b.is_nan() and not a.is_nan()))
+}

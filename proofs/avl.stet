@@ -84,6 +84,7 @@ internal proof fn insertion_keeps_order<K: Owned + Copy, V: Owned>(
 ) {
   spec start = added.range.lower
   spec earlier = entries.filter(entry => not starts_earlier(start, entry.range.lower, before))
+  spec later = entries.filter(entry => starts_earlier(start, entry.range.lower, before))
 
   require is_ordering(before), is_in_order(entries, before)
   require every entry in entries { entry.serial < added.serial }
@@ -92,6 +93,27 @@ internal proof fn insertion_keeps_order<K: Owned + Copy, V: Owned>(
   claim with_entry(entries, added, before).size == entries.size + 1
 
   prove is_in_order(earlier, before)
+  prove is_in_order(later, before)
+  prove every first in earlier {
+    every second in later {
+      starts_earlier(first.range.lower, second.range.lower, before)
+    }
+  } by {
+    starts_are_ordered(start, first.range.lower, second.range.lower, before)
+  }
+}
+
+// Lower ends are ordered as endpoints are. With floats, the prover needs this spelled out.
+proof fn starts_are_ordered<K>(a: End<K>, b: End<K>, c: End<K>, before: fn(K, K) -> Bool) {
+  require is_ordering(before)
+  claim not (starts_earlier(b, c, before) and starts_earlier(c, b, before))
+  claim if starts_earlier(a, c, before) {
+    starts_earlier(a, b, before) or starts_earlier(b, c, before)
+  }
+
+  claim if starts_earlier(a, b, before) {
+    starts_earlier(a, c, before) or starts_earlier(c, b, before)
+  }
 }
 
 // Why a query may skip a subtree whose last upper end doesn't reach it.
@@ -245,7 +267,9 @@ proof fn splits_at_a_start<K: Owned, V: Owned>(
   if entries.last() is some(last) {
     splits_at_a_start(entries[..entries.size - 1], start, before)
     if not starts_earlier(start, last.range.lower, before) {
-      prove every entry in entries { not starts_earlier(start, entry.range.lower, before) }
+      prove every entry in entries { not starts_earlier(start, entry.range.lower, before) } by {
+        starts_are_ordered(start, entry.range.lower, last.range.lower, before)
+      }
     }
   }
 }
