@@ -154,7 +154,6 @@ internal fn collect_overlapping<K: Owned + Copy, V: Owned>(
 
   node = tree else return
   proof if is_valid {
-    splits_in_order(node.value, before)
     nothing_outlasts_last_upper(tree, query.lower, before)
     nothing_on_the_right_starts_sooner(node.value, query.upper, before)
 

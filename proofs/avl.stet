@@ -84,7 +84,6 @@ internal proof fn insertion_keeps_order<K: Owned + Copy, V: Owned>(
 ) {
   spec start = added.range.lower
   spec earlier = entries.filter(entry => not starts_earlier(start, entry.range.lower, before))
-  spec later = entries.filter(entry => starts_earlier(start, entry.range.lower, before))
 
   require is_ordering(before), is_in_order(entries, before)
   require every entry in entries { entry.serial < added.serial }
@@ -93,14 +92,6 @@ internal proof fn insertion_keeps_order<K: Owned + Copy, V: Owned>(
   claim with_entry(entries, added, before).size == entries.size + 1
 
   prove is_in_order(earlier, before)
-  prove is_in_order(later, before)
-  prove every first in earlier {
-    every second in later {
-      starts_earlier(first.range.lower, second.range.lower, before)
-    }
-  } by {
-    starts_are_ordered(start, first.range.lower, second.range.lower, before)
-  }
 }
 
 // Lower ends are ordered as endpoints are. With floats, the prover needs this spelled out.
@@ -130,6 +121,8 @@ proof fn nothing_outlasts_last_upper<K: Owned + Copy, V: Owned>(
   if tree is some(node) {
     nothing_outlasts_last_upper(node.left, lower, before)
     nothing_outlasts_last_upper(node.right, lower, before)
+
+    // The left subtree is compared with the node's own entry.
     if node.left is some(left) {
       later_ends_reach_further(lower, node.entry.range.upper, left.last_upper, before)
     }

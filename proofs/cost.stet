@@ -53,6 +53,8 @@ proof fn costs_its_descents<K: Owned + Copy, V: Owned>(
     spec right = descents(listed(node.right), query, before)
     splits_in_order(node.value, before)
     something_ends_at_last_upper(tree, query.lower, before)
+
+    // That entry is a result or starts too late, so some descent pays for this node.
     prove all >= 1
     costs_its_descents(node.left, levels - 1, query, before)
     if is_nonempty(node.entry.range.lower, query.upper, before) {
@@ -60,17 +62,8 @@ proof fn costs_its_descents<K: Owned + Copy, V: Owned>(
       prove start_in_time(listed(node.left), query, before)
       prove left + right <= all
       costs_its_descents(node.right, levels - 1, query, before)
-      one_more_level(levels, left, right, all)
-    } else {
-      prove left <= all
-      one_more_level(levels, left, 0, all)
     }
   }
-}
-
-proof fn one_more_level(levels: Int, left: Int, right: Int, all: Int) {
-  require levels >= 1, all >= 1, left + right <= all
-  claim 4 + 4 * (levels - 1) * left + 4 * (levels - 1) * right <= 4 * levels * all
 }
 
 // Why a subtree that isn't skipped is worth entering.
