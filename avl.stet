@@ -212,12 +212,10 @@ fn rebalance<K: Owned + Copy, V: Owned>(edit node: Box<Node<K, V>>, before: fn(K
   }
 }
 
-// Lifts a node's right child into its place. The rotations are inline so that the compiler sees, at
-// each call, that the child is there.
-inline fn rotate_left<K: Owned + Copy, V: Owned>(
-  edit node: Box<Node<K, V>>,
-  before: fn(K, K) -> Bool,
-) {
+// Lifts a node's right child into its place.
+fn rotate_left<K: Owned + Copy, V: Owned>(edit node: Box<Node<K, V>>, before: fn(K, K) -> Bool) {
+  require node.right is not none
+
   var child = node.right.take() else never
   node.right = child.left.take()
   node.refresh(before)
@@ -227,10 +225,9 @@ inline fn rotate_left<K: Owned + Copy, V: Owned>(
 }
 
 // Lifts a node's left child into its place.
-inline fn rotate_right<K: Owned + Copy, V: Owned>(
-  edit node: Box<Node<K, V>>,
-  before: fn(K, K) -> Bool,
-) {
+fn rotate_right<K: Owned + Copy, V: Owned>(edit node: Box<Node<K, V>>, before: fn(K, K) -> Bool) {
+  require node.left is not none
+
   var child = node.left.take() else never
   node.left = child.right.take()
   node.refresh(before)
