@@ -9,8 +9,10 @@
 1. A query finds every entry that matches and no other, just as checking each one in turn would.
 2. Answers are sorted by lower end.
 3. An entry stays until it is removed, and removing it touches no other, even one with the same
-   range. So removing an entry just inserted restores all earlier answers.
+   range. So removing an entry just inserted restores all earlier answers. A handle only
+   ever names its own entry, so once that's removed, it finds nothing.
 4. A range is refused exactly when its ends show it to be backwards or empty, and a refusal changes
    nothing.
 5. No order of insertions and removals makes the tree slow. Each takes logarithmic time, and a query
    takes that for each result, plus one descent.
+6. No call panics or runs forever, even if the ordering is wrong.

@@ -51,32 +51,59 @@ demo/main.stet is a longer example, which turns down bookings that clash.
   They're borrowed from the tree, so to remove what you found, first collect the handles, as in
   `room.covering(12, earlier).map(entry => entry.handle())`.
 - **Handles** tell apart entries with the same range. Use one only with the tree that it came from,
-  since it may name some other entry in another.
+  since it may name some other entry in another. A copy of a tree accepts the handles from before
+  it was made, but is another tree for any that came later.
 
 It's an AVL tree in which each node records the last upper end below it. A million entries with Int
 endpoints take about 100 MB, and a call in random order takes 1 to 2 microseconds.
 
 ## What's proved
-These are proved for Int endpoints and values, under every strict weak order that has no side
-effects, after any series of insertions and removals. They're about calls that return.
+The proofs are for Int endpoints with Int values, Text endpoints with a value that can't be copied,
+and F64 endpoints with Text values. They hold after any series of calls, and assume that `before`
+returns and has no side effects.
 
+Under every strict weak order, which `<` is proved to be for Int and Text:
 - `covering` and `overlapping` return exactly the entries that checking each in turn would, sorted
   by lower end, with ties in the order they were inserted.
-- Two ranges that include the same point always count as overlapping.
-- An insertion adds one entry, with the given range and value, and its handle names no other entry.
+- An insertion adds one entry, with the given range and value. It returns that entry's `handle()`,
+  which names no other entry.
 - A removal takes out the handle's entry and no other, and returns its value. If there's no such
   entry, it changes nothing.
+- `insert` and `overlapping` refuse a range exactly when it's backwards or empty, and say which. A
+  refusal changes nothing.
+- A query with k results compares two ends at most 2 + 4d(k + 1) times, where d is the tree's depth.
+  That counts unbounded ends too, and holds however wide the query is.
+
+Even under a wrong ordering:
+- No call panics or runs forever, in any series of up to 2^48 calls, unless it runs out of stack or
+  memory.
+- The depth d is at most 2 log2(n + 1). An insertion compares two ends at most 1 + 9d times, and a
+  removal at most 10d times.
+
+For Int endpoints and values only, under every strict weak order:
+- A removed entry's handle never finds anything again, whatever is inserted or removed later.
+- Until then it finds its entry, however many others come and go.
+- The `handle()` of a result of `overlapping` removes that result, and leaves all the other entries.
 - Removing an entry just inserted restores the earlier contents, and so all earlier answers.
-- A range is refused exactly when it's backwards or empty, and a refusal changes nothing.
-- The tree is never more than 2 log2(n + 1) levels deep.
+- Two ranges that include the same point always count as overlapping.
+
+Under `<` on Ints, `Range.closed`, `Range.open` and `Range.half_open` include just the points that
+they're named for.
 
 ## What's only tested
-- The times in the table. Tests count the comparisons in each call, for seven patterns of ranges, and
-  test/million.stet runs a million entries.
-- That a removed entry's handle never finds a later one, and that an entry's `handle()` is the one
-  that `insert` returned.
-- Other types: Text and float endpoints, Text values, and a value that can't be copied.
-- That `Range.closed`, `Range.open` and `Range.half_open` make the ends that they're named for.
-- That no call panics or runs forever. Overflow and stack depth are checked at run time.
+- That the times in the table follow from the counts above, which leave out any work that compares
+  no ends. Tests count the calls of `before` for eleven patterns of ranges,
+  test/against_a_scan.stet times calls with unbounded ends and wide queries that find little, and
+  test/million.stet runs a million entries. Nothing limits the time of `entries()`.
+- Plain `<` on floats that aren't NaN. The proofs need an ordering of every float, and cover
+  `a < b or (b.is_nan() and not a.is_nan())`.
+- That a wrong ordering never loses an entry, or lets a handle remove another's.
 
-The tests also compare every small query with a plain list, after generated insertions and removals.
+The tests also compare queries with a plain list, after generated insertions and removals, for Int,
+Text and float endpoints. For types other than those, a claim in your own program has the package's
+code proved as far as that claim needs.
+
+## What's checked at run time
+The package has no call of `panic`, but `stet add` reports 8 guards. Three are on counters: the size,
+the number of insertions and a node's height. The proof above shows that those never fail. Five
+check the stack in a recursion, which only goes one call deeper for each level of the tree.
