@@ -100,10 +100,10 @@ they're named for.
 - That a wrong ordering never loses an entry, or lets a handle remove another's.
 
 The tests also compare queries with a plain list, after generated insertions and removals, for Int,
-Text and float endpoints. For types other than those, a claim in your own program has the package's
-code proved as far as that claim needs.
+Text and float endpoints. Other endpoint types are neither proved nor tested here. To rely on one,
+write a claim on your own function that calls the package.
 
 ## What's checked at run time
-The package has no call of `panic`, but `stet add` reports 8 guards. Three are on counters: the size,
-the number of insertions and a node's height. The proof above shows that those never fail. Five
+The package has no call of `panic`, but `stet add` reports 8 guards. Three are on counters: the
+size, the number of insertions and a node's height. Those are proved not to fail in 2^48 calls. Five
 check the stack in a recursion, which only goes one call deeper for each level of the tree.
