@@ -79,6 +79,7 @@ Even under a wrong ordering:
   memory.
 - The depth d is at most 2 log2(n + 1). An insertion compares two ends at most 1 + 9d times, and a
   removal at most 10d times.
+- `entries()` takes at most 4n + 4 steps, where a step is roughly one pass of a loop.
 
 For Int endpoints and values only, under every strict weak order:
 - A removed entry's handle never finds anything again, whatever is inserted or removed later.
@@ -94,7 +95,7 @@ they're named for.
 - That the times in the table follow from the counts above, which leave out any work that compares
   no ends. Tests count the calls of `before` for eleven patterns of ranges,
   test/against_a_scan.stet times calls with unbounded ends and wide queries that find little, and
-  test/million.stet runs a million entries. Nothing limits the time of `entries()`.
+  test/million.stet runs a million entries.
 - Plain `<` on floats that aren't NaN. The proofs need an ordering of every float, and cover
   `a < b or (b.is_nan() and not a.is_nan())`.
 - That a wrong ordering never loses an entry, or lets a handle remove another's.

@@ -7,6 +7,7 @@ pub module
 // release of a program that adds the package. test/as_a_dependency.sh would catch that.
 must only panic explicitly
 
+import cost
 import ./avl
 import ./ends { comparisons, is_nonempty, is_ordering }
 import ./entry { is_in_order, with_entry }
@@ -108,6 +109,7 @@ pub fn IntervalTree.remove(edit self, handle: Handle<K>, before: fn(K, K) -> Boo
 // All the entries, sorted by lower end. Those that tie are in the order they were inserted.
 pub fn IntervalTree.entries(self) -> List<read Entry<K, V>> {
   claim identical(result, @contents())
+  claim cost.steps() <= 4 * @size + 4
 
   var found = List<read Entry<K, V>>()
   avl.collect_all(@root, edit found)
