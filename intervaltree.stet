@@ -133,6 +133,7 @@ pub fn IntervalTree.overlapping(
   }
 
   claim if succeeds and @is_valid(before) { comparisons() <= 2 + 4 * @depth() * (result.size + 1) }
+  claim if fails { comparisons() <= 1 }
 
   proof if @is_valid(before) { avl.search_is_cheap(@root, query, before) }
   ends.check(query, before)
