@@ -77,6 +77,7 @@ Under every strict weak order, which `<` is proved to be for Int and Text:
 Even under a wrong ordering:
 - No call panics or runs forever, in any series of up to 2^48 calls, unless it runs out of stack or
   memory.
+- An insertion keeps all the earlier entries, and a removal takes out none but its handle's.
 - The depth d is at most 2 log2(n + 1). An insertion compares two ends at most 1 + 9d times, and a
   removal at most 10d times.
 - A query that's refused compares two ends only once.
@@ -99,7 +100,6 @@ they're named for.
   test/million.stet runs a million entries.
 - Plain `<` on floats that aren't NaN. The proofs need an ordering of every float, and cover
   `a < b or (b.is_nan() and not a.is_nan())`.
-- That a wrong ordering never loses an entry, or lets a handle remove another's.
 
 The tests also compare queries with a plain list, after generated insertions and removals, for Int,
 Text and float endpoints. Other endpoint types are neither proved nor tested here. To rely on one,

@@ -7,7 +7,7 @@ import ./ends {
   End, Range, comparisons, ends_before, ends_earlier, is_nonempty, is_ordering, reaches,
   starts_before, starts_earlier,
 }
-import ./entry { Entry, Handle, is_in_order, with_entry }
+import ./entry { Entry, Handle, is_in_order, with_entry, without_serial }
 
 // By `is_shallow`, a taller tree would have more entries than a Size can count.
 const max_height = 112
@@ -31,6 +31,11 @@ internal fn insert<K: Owned + Copy, V: Owned>(
   proved require is_balanced(tree), height(tree) <= max_height
   claim is_balanced(tree) and 0 <= height(tree) - height(old tree) <= 1
   claim listed(tree).size == listed(old tree).size + 1
+  claim identical(
+    without_serial(listed(tree), old entry.serial),
+    without_serial(listed(old tree), old entry.serial),
+  )
+
   claim comparisons() <= 9 * height(old tree)
   claim if is_ordering(before) and is_up_to_date(old tree, before) { is_up_to_date(tree, before) }
   claim if is_ordering(before) and is_in_order(listed(old tree), before) {
@@ -76,6 +81,11 @@ internal fn remove<K: Owned + Copy, V: Owned>(
   claim if was_in_order and result is some(found) { identical(named, [found]) }
   claim if was_in_order and result is none { named.is_empty() }
   claim if result is not none { listed(tree).size == listed(old tree).size - 1 }
+  claim if result is some(found) { found.serial == handle.serial }
+  claim identical(
+    without_serial(listed(tree), handle.serial),
+    without_serial(listed(old tree), handle.serial),
+  )
 
   edit node = tree else return none
   proof if was_in_order { is_on_one_side(node.value, handle, before) }

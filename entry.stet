@@ -107,3 +107,11 @@ pub spec fn Handle.others_in<K: Owned, V: Owned>(
 ) -> [Entry<K, V>] {
   entries.filter(entry => not @names(entry, before))
 }
+
+// The entries, less any with this serial. Unlike `others_in`, this doesn't rely on the ordering.
+pub spec fn without_serial<K: Owned, V: Owned>(
+  entries: [Entry<K, V>],
+  serial: Int,
+) -> [Entry<K, V>] {
+  entries.filter(entry => entry.serial != serial)
+}

@@ -10,7 +10,7 @@ must only panic explicitly
 import cost
 import ./avl
 import ./ends { comparisons, is_nonempty, is_ordering }
-import ./entry { is_in_order, with_entry }
+import ./entry { is_in_order, with_entry, without_serial }
 
 pub type End<K> = ends.End<K>
 pub type Range<K> = ends.Range<K>
@@ -30,6 +30,7 @@ pub type IntervalTree<K: Owned + Copy, V: Owned> {
   // These hold even if the ordering is wrong, which is why a wrong one can't cause a panic.
   claim avl.is_balanced(@root)
   claim @size == avl.listed(@root).size
+  claim every stored in avl.listed(@root) { stored.serial < @next_serial }
 
   // No method, even one that's added later, may start the numbering again and revive old handles.
   claim every pub method { @next_serial >= old @next_serial }
@@ -56,6 +57,11 @@ pub fn IntervalTree.insert(
   }
 
   claim if succeeds { not (old self).has_issued(result) and @has_issued(result) }
+
+  // Whatever the ordering, all the earlier entries stay, and none has the new handle's serial.
+  claim if succeeds {
+    identical(without_serial(@contents(), result.serial), (old self).contents())
+  }
 
   // The contents gain one entry with this range and value, and the handle names it and no other.
   spec expected = Entry.of(old range, old value, old @next_serial)
@@ -89,6 +95,13 @@ pub fn IntervalTree.remove(edit self, handle: Handle<K>, before: fn(K, K) -> Boo
   spec named = handle.named_in(earlier, before)
   claim comparisons() <= 10 * (old self).depth()
   claim if result is none { identical(self, old self) } else { @size == old @size - 1 }
+
+  // Whatever the ordering, a handle can only take out the entry that has its serial.
+  claim identical(
+    without_serial(@contents(), handle.serial),
+    without_serial(earlier, handle.serial),
+  )
+
   claim if (old self).is_valid(before) {
     @is_valid(before)
       and identical(@contents(), handle.others_in(earlier, before))
@@ -174,10 +187,7 @@ pub spec fn IntervalTree.has_issued(self, handle: Handle<K>) -> Bool {
 
 // True of a new tree under any ordering, and kept by every call that's given that ordering.
 pub spec fn IntervalTree.is_valid(self, before: fn(K, K) -> Bool) -> Bool {
-  is_ordering(before)
-    and avl.is_up_to_date(@root, before)
-    and is_in_order(@contents(), before)
-    and every stored in @contents() { stored.serial < @next_serial }
+  is_ordering(before) and avl.is_up_to_date(@root, before) and is_in_order(@contents(), before)
 }
 
 // The number of nodes in the longest descent.
