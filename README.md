@@ -46,6 +46,10 @@ demo/main.stet is a longer example, which turns down bookings that clash.
   call on a tree. It has to be a strict weak order, which `<=` isn't, and nor is `<` once a float is
   NaN. The tree doesn't check that, and gives wrong answers without it. Two endpoints are at the same
   place if neither comes before the other.
+- **Floats.** One NaN endpoint can make queries miss other entries, and `remove` return none for one
+  that's still stored. So declare `type Number = F64 where not it.is_nan()` for your endpoints, and
+  make them with `Number.of(x)`, which is none for a NaN. Or give NaN a place in the ordering, as
+  `a < b or (b.is_nan() and not a.is_nan())` is proved to do.
 - **Results** are sorted by lower end: unbounded first, and closed before open at the same place.
   Ties are in the order they were inserted. Each result has a `range`, a `value` and a `handle()`.
   They're borrowed from the tree, so to remove what you found, first collect the handles, as in
@@ -59,10 +63,10 @@ endpoints take about 100 MB, and a call in random order takes 1 to 2 microsecond
 
 ## What's proved
 The proofs are for Int endpoints with Int values, Text endpoints with a value that can't be copied,
-and F64 endpoints with Text values. They hold after any series of calls, and assume that `before`
-returns and has no side effects.
+and F64 or `Number` endpoints with Text values. They hold after any series of calls, and assume that
+`before` returns and has no side effects.
 
-Under every strict weak order, which `<` is proved to be for Int and Text:
+Under every strict weak order, which `<` is proved to be for Int, Text and `Number`:
 - `covering` and `overlapping` return exactly the entries that checking each in turn would, sorted
   by lower end, with ties in the order they were inserted.
 - An insertion adds one entry, with the given range and value. It returns that entry's `handle()`,
@@ -98,8 +102,7 @@ they're named for.
   no ends. Tests count the calls of `before` for eleven patterns of ranges,
   test/against_a_scan.stet times calls with unbounded ends and wide queries that find little, and
   test/million.stet runs a million entries.
-- Plain `<` on floats that aren't NaN. The proofs need an ordering of every float, and cover
-  `a < b or (b.is_nan() and not a.is_nan())`.
+- Plain `<` on F64 endpoints that just happen not to be NaN.
 
 The tests also compare queries with a plain list, after generated insertions and removals, for Int,
 Text and float endpoints. Other endpoint types are neither proved nor tested here. To rely on one,

@@ -166,6 +166,7 @@ pub fn IntervalTree.covering(self, point: K, before: fn(K, K) -> Bool) -> List<r
 
   proof if @is_valid(before) {
     avl.search_is_cheap(@root, Range.closed(point, point), before)
+    avl.a_point_is_a_closed_range(@contents(), point, before)
   }
 
   var found = List<read Entry<K, V>>()

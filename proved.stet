@@ -42,7 +42,7 @@ fn make_calls<K: Owned + Copy, V: Owned>(
   tree
 }
 
-// Generic code is proved just for the types that it's used with. These three have the claims of
+// Generic code is proved just for the types that it's used with. These four have the claims of
 // `make_calls`, and of every method, proved for theirs.
 
 pub fn with_ints(take calls: List<Call<Int, Int>>, before: fn(Int, Int) -> Bool) {
@@ -56,6 +56,12 @@ pub fn with_texts(take calls: List<Call<Text, Ticket>>, before: fn(Text, Text) -
 }
 
 pub fn with_floats(take calls: List<Call<F64, Text>>, before: fn(F64, F64) -> Bool) {
+  _ = make_calls(calls, before)
+}
+
+pub type Number = F64 where not it.is_nan()
+
+pub fn with_numbers(take calls: List<Call<Number, Text>>, before: fn(Number, Number) -> Bool) {
   _ = make_calls(calls, before)
 }
 
@@ -221,6 +227,7 @@ pub proof fn less_than_is_an_ordering() {
   claim is_ordering<Int>((a, b) => a < b)
   claim is_ordering<Text>((a, b) => a < b)
 
-  // For floats it isn't one, until NaN is given a place.
+  // For floats it isn't one, until NaN is ruled out or given a place.
+  claim is_ordering<Number>((a, b) => a < b)
   claim is_ordering<F64>((a, b) => a < b or (b.is_nan() and not a.is_nan()))
 }

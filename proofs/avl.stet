@@ -167,6 +167,26 @@ proof fn nothing_on_the_right_starts_sooner<K: Owned + Copy, V: Owned>(
   }
 }
 
+// Why `covering` may search for a range.
+internal proof fn a_point_is_a_closed_range<K: Owned + Copy, V: Owned>(
+  entries: [Entry<K, V>],
+  point: K,
+  before: fn(K, K) -> Bool,
+) {
+  spec query = Range.closed(point, point)
+
+  require is_ordering(before)
+
+  claim identical(
+    entries.filter(entry => entry.range.overlaps(query, before)),
+    entries.filter(entry => entry.range.includes(point, before)),
+  )
+
+  prove every entry in entries {
+    entry.range.overlaps(query, before) == entry.range.includes(point, before)
+  }
+}
+
 // Why a removal only has to look on one side of each node.
 proof fn is_on_one_side<K: Owned + Copy, V: Owned>(
   node: Node<K, V>,
