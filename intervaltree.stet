@@ -121,7 +121,10 @@ pub fn IntervalTree.remove(edit self, handle: Handle<K>, before: fn(K, K) -> Boo
 
 // All the entries, sorted by lower end. Those that tie are in the order they were inserted.
 pub fn IntervalTree.entries(self) -> List<read Entry<K, V>> {
-  claim identical(result, @contents())
+  // This goes item by item, since `stet test --coverage` misjudges `identical` on a list of
+  // borrows.
+  claim result.size == @contents().size
+  claim every at in 0..result.size { identical(result[at], @contents()[at]) }
   claim cost.steps() <= 4 * @size + 4
 
   var found = List<read Entry<K, V>>()
