@@ -116,6 +116,17 @@ test "a handle stays dead after the tree has been emptied" {
   expect tree.remove(stale, ascending) is none
 }
 
+test "a copy accepts the handles from before it was made, and then goes its own way" {
+  var tree = IntervalTree<Int, Text>.new()
+  handles = ["a", "b", "c"].map(name => tree.insert(Range.closed(1, 2), name, ascending))
+  var other = copy tree
+  expect other.remove(handles[0], ascending) == "a"
+  _ = other.insert(Range.closed(1, 2), "d", ascending)
+  expect tree.remove(handles[1], ascending) == "b"
+  expect values(tree.covering(1, ascending)) == ["a", "c"]
+  expect values(other.covering(1, ascending)) == ["b", "c", "d"]
+}
+
 test "a result's handle removes that result, among many that tie" (seed: u32) {
   var rng = random.new(Int(seed)), tree = IntervalTree<Int, Int>.new()
   var handles = List<Handle<Int>>(), gone = List<Int>()
@@ -144,6 +155,13 @@ test "a value that can't be copied is stored, found and given back" {
   handle = tree.insert(Range.open(0.5, 1.5), Ticket { seat: 7 }, (a, b) => a < b)
   expect tree.covering(1.0, (a, b) => a < b).map(found => found.value.seat) == [7]
   expect tree.remove(handle, (a, b) => a < b)?.seat == 7
+}
+
+test "a stored none is told apart from an entry that's gone" {
+  var tree = IntervalTree<Int, Int?>.new()
+  handle = tree.insert(Range.closed(1, 2), none, ascending)
+  expect tree.remove(handle, ascending) is some(none)
+  expect tree.remove(handle, ascending) is none
 }
 
 // The model is a list of these in the order they were inserted, which is searched from end to end.
