@@ -4,6 +4,10 @@
 - SPEC.md refuses a range that is backwards or empty, without saying whether that covers the range
   of a query. Here it does, since "no clashes" would be a dangerous answer to a booking whose dates
   were swapped.
+- Should the time of an insertion or a removal be independent of the longest endpoint in the tree?
+  Here each level copies an upper endpoint, so one Text of 1 MB makes other insertions 150 times
+  slower, unless the user makes endpoints `Frozen`. The tree could share all its upper ends itself,
+  but with Int endpoints that took about 40% more time and 30% more memory.
 
 ## Rules that must always hold
 1. A query finds every entry that matches and no other, just as checking each one in turn would.

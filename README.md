@@ -57,6 +57,9 @@ demo/main.stet is a longer example, which turns down bookings that clash.
 - **Handles** tell apart entries with the same range. Use one only with the tree that it came from,
   since it may name some other entry in another. A copy of a tree accepts the handles from before
   it was made, but is another tree for any that came later.
+- **Long endpoints.** An insertion or a removal copies an upper endpoint on each level of the tree,
+  so one of 100 KB slows the calls on all the other entries. If yours can be that long, make them
+  `Frozen<Text>` or the like, which is shared and not copied.
 
 It's an AVL tree in which each node records the last upper end below it. A million entries with Int
 endpoints take about 100 MB, and a call in random order takes 1 to 2 microseconds.
@@ -98,10 +101,10 @@ Under `<` on Ints, `Range.closed`, `Range.open` and `Range.half_open` include ju
 they're named for.
 
 ## What's only tested
-- That the times in the table follow from the counts above, which leave out any work that compares
-  no ends. Tests count the calls of `before` for eleven patterns of ranges,
-  test/against_a_scan.stet times calls with unbounded ends and wide queries that find little, and
-  test/million.stet runs a million entries.
+- That the times in the table follow from the counts of comparisons above, which leave out all other
+  work. Tests count the calls of `before` for eleven patterns of ranges, test/against_a_scan.stet
+  times calls with unbounded ends and wide queries that find little, test/long_endpoint.stet times
+  them beside a long `Frozen<Text>`, and test/million.stet runs a million entries.
 - Plain `<` on F64 endpoints that just happen not to be NaN.
 
 The tests also compare queries with a plain list, after generated insertions and removals, for Int,
