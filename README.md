@@ -41,7 +41,8 @@ demo/main.stet is a longer example, which turns down bookings that clash.
   `Range.open(a, b)` and `Range.half_open(a, b)` make the usual ones. Only the ends are compared, so
   `Range.open(1, 2)` isn't empty, and overlaps itself, though it covers no integer.
 - **Refusals.** `insert` and `overlapping` fail with `:backwards` for a range such as
-  `Range.closed(2, 1)`, and with `:empty` for one such as `Range.half_open(1, 1)`. Nothing changes.
+  `Range.closed(2, 1)`, and with `:empty` for one such as `Range.half_open(1, 1)`. The tree doesn't
+  change, but the value that `insert` was given is dropped, even if it can't be copied.
 - **The ordering.** `before(a, b)` says whether a comes strictly before b. Pass the same one to every
   call on a tree. It has to be a strict weak order, which `<=` isn't, and nor is `<` once a float is
   NaN. The tree doesn't check that, and gives wrong answers without it. Two endpoints are at the same
@@ -55,8 +56,9 @@ demo/main.stet is a longer example, which turns down bookings that clash.
   They're borrowed from the tree, so to remove what you found, first collect the handles, as in
   `room.covering(12, earlier).map(entry => entry.handle())`.
 - **Handles** tell apart entries with the same range. Use one only with the tree that it came from,
-  since it may name some other entry in another. A copy of a tree accepts the handles from before
-  it was made, but is another tree for any that came later.
+  since it may remove some other entry from another. A copy of a tree accepts the handles from
+  before it was made, but is another tree for any that came later. So if you undo changes by going
+  back to a copy, throw away the handles that you've had since.
 - **Long endpoints.** An insertion or a removal copies an upper endpoint on each level of the tree,
   so one of 100 KB slows the calls on all the other entries. If yours can be that long, make them
   `Frozen<Text>` or the like, which is shared and not copied.
