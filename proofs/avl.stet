@@ -181,10 +181,6 @@ internal proof fn a_point_is_a_closed_range<K: Owned + Copy, V: Owned>(
     entries.filter(entry => entry.range.overlaps(query, before)),
     entries.filter(entry => entry.range.includes(point, before)),
   )
-
-  prove every entry in entries {
-    entry.range.overlaps(query, before) == entry.range.includes(point, before)
-  }
 }
 
 // Why a removal only has to look on one side of each node.
