@@ -89,7 +89,7 @@ Even under a wrong ordering:
 - An insertion keeps all the earlier entries, and a removal takes out none but its handle's.
 - The depth d is at most 2 log2(n + 1). An insertion compares two ends at most 1 + 9d times, and a
   removal at most 10d times.
-- A query that's refused compares two ends only once.
+- A query that's refused only compares its own two ends.
 - `entries()` takes at most 4n + 4 steps, where a step is roughly one pass of a loop.
 
 For Int endpoints and values only, under every strict weak order:
