@@ -90,7 +90,6 @@ Even under a wrong ordering:
 - The depth d is at most 2 log2(n + 1). An insertion compares two ends at most 1 + 9d times, and a
   removal at most 10d times.
 - A query that's refused only compares its own two ends.
-- `entries()` takes at most 4n + 4 steps, where a step is roughly one pass of a loop.
 
 For Int endpoints and values only, under every strict weak order:
 - A removed entry's handle never finds anything again, whatever is inserted or removed later.
@@ -103,10 +102,11 @@ Under `<` on Ints, `Range.closed`, `Range.open` and `Range.half_open` include ju
 they're named for.
 
 ## What's only tested
-- That the times in the table follow from the counts of comparisons above, which leave out all other
-  work. Tests count the calls of `before` for eleven patterns of ranges, test/against_a_scan.stet
-  times calls with unbounded ends and wide queries that find little, test/long_endpoint.stet times
-  them beside a long `Frozen<Text>`, and test/million.stet runs a million entries.
+- That the times in the table follow from the counts above, which leave out all other work. Tests
+  count the calls of `before` for eleven patterns of ranges, test/against_a_scan.stet times calls
+  with unbounded ends and wide queries that find little, test/long_endpoint.stet times calls beside
+  a long `Frozen<Text>`, and test/million.stet runs a million entries.
+- The time of `entries()`, which test/against_a_scan.stet compares with a query for everything.
 - Plain `<` on F64 endpoints that just happen not to be NaN.
 
 The tests also compare queries with a plain list, after generated insertions and removals, for Int,

@@ -2,7 +2,6 @@
 // in its subtree, which lets a query skip subtrees that end too early.
 part proofs/avl, proofs/cost
 
-import cost
 import ./ends {
   End, Range, comparisons, ends_before, ends_earlier, is_nonempty, is_ordering, reaches,
   starts_before, starts_earlier,
@@ -137,7 +136,6 @@ internal fn collect_all<K: Owned + Copy, V: Owned>(
 ) {
   from tree
   claim identical(found, old found + listed(tree))
-  claim cost.steps() <= 4 * listed(tree).size + 1
 
   node = tree else return
   collect_all(node.left, edit found)

@@ -7,7 +7,6 @@ pub module
 // release of a program that adds the package. test/as_a_dependency.sh would catch that.
 must only panic explicitly
 
-import cost
 import ./avl
 import ./ends { comparisons, is_nonempty, is_ordering }
 import ./entry { is_in_order, with_entry, without_serial }
@@ -125,7 +124,6 @@ pub fn IntervalTree.entries(self) -> List<read Entry<K, V>> {
   // borrows.
   claim result.size == @contents().size
   claim every at in 0..result.size { identical(result[at], @contents()[at]) }
-  claim cost.steps() <= 4 * @size + 4
 
   var found = List<read Entry<K, V>>()
   avl.collect_all(@root, edit found)

@@ -10,6 +10,9 @@ const repeats = 500
 // A call is about a thousand times faster than a scan, which leaves room for a busy machine.
 const least_speedup = 20
 
+// Listing the entries does less work than a query that finds them all.
+const most_listing_slowdown = 5
+
 type Shape = no_start | no_end | unbounded | far_apart
 
 data TooSlow { shape: Shape, call: Text }
@@ -70,6 +73,15 @@ fn measure(shape: Shape) {
     List.filled_by(count, n => Int(n)).map(n => tree.insert(nth_range(shape, n), n, ascending))
   scan = best_time(1, () => tree.entries().size == count)
     else fail WrongAnswer { shape, call: "entries" }
+
+  // The scan is the yardstick for the other calls, so it mustn't be slow itself.
+  search = best_time(1, () => {
+    everything = between(:unbounded, :unbounded)
+    (tree.overlapping(everything, ascending) catch _ { return false }).size == count
+  }) else fail WrongAnswer { shape, call: "overlapping everything" }
+
+  Console.print("{shape}, entries: {scan}, and {search} for a query that finds them all")
+  if scan > search * most_listing_slowdown { fail TooSlow { shape, call: "entries" } }
 
   for query in sparse_queries(shape) {
     expect_fast(shape, "overlapping {query}", scan, () => {
