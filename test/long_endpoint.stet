@@ -15,7 +15,7 @@ data WrongAnswer { at: Int }
 
 fn ascending(a: Key, b: Key) -> Bool { a.value < b.value }
 
-// Times insertions and removals of short ranges, in a tree whose last upper end has this size.
+// Times calls on short ranges, in a tree whose last upper end has this size.
 fn time_beside(upper_size: Size) -> Duration {
   var tree = IntervalTree<Key, Int>.new()
   _ = tree.insert(Range.closed(Key.of(""), Key.of("z".repeat(upper_size))), -1, ascending)
@@ -27,6 +27,7 @@ fn time_beside(upper_size: Size) -> Duration {
   })
 
   for at, handle in handles {
+    if tree.covering(Key.of(at.zero_pad(8)), ascending).size != 2 { fail WrongAnswer { at } }
     if tree.remove(handle, ascending) != at { fail WrongAnswer { at } }
   }
 
