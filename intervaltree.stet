@@ -156,6 +156,22 @@ pub fn IntervalTree.overlapping(
   found
 }
 
+// The first entry that `overlapping` would list, in logarithmic time however many it would.
+//
+// It refuses exactly the ranges that `insert` does, so asking it first protects a value that a
+// refused insertion would drop.
+pub fn IntervalTree.first_overlapping(
+  self,
+  window: Range<K>,
+  before: fn(K, K) -> Bool,
+) -> read Entry<K, V>? fails InvalidRange {
+  from self
+
+  ends.check(window, before)
+  var search = avl.Search.new(@root)
+  search.next(window, before)
+}
+
 // The entries whose ranges include `point`, in the same order as `entries`.
 pub fn IntervalTree.covering(self, point: K, before: fn(K, K) -> Bool) -> List<read Entry<K, V>> {
   from self

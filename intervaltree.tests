@@ -50,6 +50,23 @@ test "the open range between neighboring integers covers no point, but overlaps 
   expect values(tree.overlapping(Range.open(1, 2), ascending)) == ["gap"]
 }
 
+test "the first clash has its entry's range, value and handle" {
+  var tree = IntervalTree<Int, Text>.new()
+  _ = tree.insert(Range.open(5, 9), "A", ascending)
+  _ = tree.insert(Range.half_open(5, 7), "B", ascending)
+  _ = tree.insert(Range.closed(5, 6), "C", ascending)
+  _ = tree.insert(Range.closed(1, 2), "D", ascending)
+
+  clash = try tree.first_overlapping(Range.closed(6, 8), ascending)
+  expect clash.value == "B" and clash.range == Range.half_open(5, 7)
+  expect tree.remove(clash.handle(), ascending) == "B"
+  expect tree.first_overlapping(Range.closed(6, 8), ascending)?.value == "C"
+
+  after_six = Range<Int> { lower: :open(6), upper: :closed(8) }
+  expect tree.first_overlapping(after_six, ascending)?.value == "A"
+  expect tree.first_overlapping(Range.open(2, 5), ascending) is none
+}
+
 test "a backwards or empty query is refused, even by an empty tree" {
   tree = IntervalTree<Int, Text>.new()
   expect tree.overlapping(Range.closed(2, 1), ascending) fails :backwards
@@ -68,9 +85,11 @@ test "a query is refused for the same reason as an insertion" {
   _ = tree.insert(Range.closed(0, 1), "kept", ascending)
   if high < low {
     expect tree.overlapping(range, ascending) fails :backwards
+    expect tree.first_overlapping(range, ascending) fails :backwards
     expect tree.insert(range, "lost", ascending) fails :backwards
   } else if range != Range.closed(low, low) {
     expect tree.overlapping(range, ascending) fails :empty
+    expect tree.first_overlapping(range, ascending) fails :empty
     expect tree.insert(range, "lost", ascending) fails :empty
   }
 }
@@ -183,6 +202,7 @@ fn expect_same_answers(tree: IntervalTree<Int, Int>, model: [Row]) {
   for query in ranges_below(7).filter(has_a_step) {
     expected = rows.filter(row => share_a_step(row.range, query))
     expect rows_of(tree.overlapping(query, ascending)) == expected
+    expect tree.first_overlapping(query, ascending)?.value == expected.first()?.value
   }
 }
 

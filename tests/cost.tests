@@ -83,6 +83,10 @@ fn expect_cheap_overlap(tree: IntervalTree<Int, Int>, query: Range<Int>) {
   var calls = 0
   found = tree.overlapping(query, (a, b) => counted(edit calls, a, b))
   expect calls <= 1 + 4 * levels * (found.size + 1)
+
+  calls = 0
+  _ = tree.first_overlapping(query, (a, b) => counted(edit calls, a, b))
+  expect calls <= 1 + 4 * levels
 }
 
 test "every call is logarithmic, whatever the ranges and their order" {

@@ -77,8 +77,9 @@ fn expect_same_as_a_list<K: Owned + Copy>(
     expect covering.map(found => found.value.name)
       == rows.filter(row => includes(row.range, place)).map(name_of)
     if has_a_step(range) {
-      expect tree.overlapping(query, before).map(found => found.value.name)
-        == rows.filter(row => share_a_step(row.range, range)).map(name_of)
+      clashes = rows.filter(row => share_a_step(row.range, range)).map(name_of)
+      expect tree.overlapping(query, before).map(found => found.value.name) == clashes
+      expect tree.first_overlapping(query, before)?.value.name == clashes.first()
     }
   }
 }

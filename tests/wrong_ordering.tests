@@ -12,6 +12,7 @@ fn expect_no_harm(seed: u32, endpoints: [F64], before: fn(F64, F64) -> Bool) {
     range = Range.closed(lower, endpoints[rng.below(endpoints.size)])
     _ = tree.covering(lower, before)
     _ = tree.overlapping(range, before) catch _ { continue }
+    _ = tree.first_overlapping(range, before) catch _ {}
     handles.push(tree.insert(range, handles.size, before) catch _ { continue })
     stored.push(handles.size - 1)
 
