@@ -81,6 +81,16 @@ internal fn ends_before<K>(first: End<K>, second: End<K>, before: fn(K, K) -> Bo
   }
 }
 
+// The end of whatever lies just beyond this one, with no gap and no overlap. Nothing lies beyond an
+// unbounded end.
+internal fn beside<K: Owned + Copy>(end: End<K>) -> End<K>? {
+  match end {
+    :closed(at) => End.open(at)
+    :open(at) => End.closed(at)
+    :unbounded => none
+  }
+}
+
 // The package's claims are written in terms of these definitions, which call none of its code.
 
 // Whether `before` is a strict weak order. No two endpoints each come before the other, and if one

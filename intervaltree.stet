@@ -1,5 +1,5 @@
 // Stores values under ranges that may overlap, and finds those that cover a point or overlap
-// another range.
+// another range, and the stretches that they leave free.
 
 pub module
 
@@ -10,6 +10,7 @@ must only panic explicitly
 import ./avl
 import ./ends { comparisons, is_nonempty, is_ordering }
 import ./entry { is_in_order, with_entry, without_serial }
+import ./sweep { Sweep }
 
 pub type End<K> = ends.End<K>
 pub type Range<K> = ends.Range<K>
@@ -188,6 +189,20 @@ pub fn IntervalTree.covering(self, point: K, before: fn(K, K) -> Bool) -> List<r
 
   var found = List<read Entry<K, V>>()
   avl.collect_overlapping(@root, Range.closed(point, point), before, edit found)
+  found
+}
+
+// The parts of `window` that fewer than `capacity` entries cover, in order, and each as long as it
+// can be. Nothing is free at a capacity of zero or less.
+pub fn IntervalTree.free_stretches(
+  self,
+  window: Range<K>,
+  capacity: Int,
+  before: fn(K, K) -> Bool,
+) -> List<Range<K>> fails InvalidRange {
+  ends.check(window, before)
+  var stretches = Sweep.new(@root, window, capacity), found = List<Range<K>>()
+  while stretches.next(before) is some(stretch) { found.push(stretch) }
   found
 }
 

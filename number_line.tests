@@ -42,3 +42,33 @@ pub fn ends_below(count: Int) -> List<End<Int>> {
   for at in 0..count { all.append([:closed(at), :open(at)]) }
   all
 }
+
+// The runs of half steps in the window that fewer than `capacity` ranges include. All the endpoints
+// have to be from 0 up to, but not including, `places`.
+pub fn free_runs(
+  ranges: [Range<Int>],
+  window: Range<Int>,
+  capacity: Int,
+  places: Int,
+) -> List<Range<Int>> {
+  var runs = List<Range<Int>>(), was_free = false
+  for step in -1..2 * places {
+    here = range_of_step(step, places)
+    is_free =
+      share_a_step(window, here) and ranges.count(range => share_a_step(range, here)) < capacity
+    if is_free and was_free { runs[runs.size - 1].upper = here.upper }
+    if is_free and not was_free { runs.push(here) }
+    was_free = is_free
+  }
+
+  runs
+}
+
+// A point, or the gap between two. The outermost gaps go on forever.
+fn range_of_step(step: Int, places: Int) -> Range<Int> {
+  if step % 2 == 0 { return Range.closed(step / 2, step / 2) }
+  Range {
+    lower: if step == -1 { :unbounded } else { :open((step - 1) / 2) },
+    upper: if step == 2 * places - 1 { :unbounded } else { :open((step + 1) / 2) },
+  }
+}

@@ -87,6 +87,13 @@ fn expect_cheap_overlap(tree: IntervalTree<Int, Int>, query: Range<Int>) {
   calls = 0
   _ = tree.first_overlapping(query, (a, b) => counted(edit calls, a, b))
   expect calls <= 1 + 4 * levels
+
+  // Each entry also goes into a heap and out again, at up to three calls a level.
+  for capacity in [1, 100, Int.max_value()] {
+    calls = 0
+    _ = tree.free_stretches(query, capacity, (a, b) => counted(edit calls, a, b))
+    expect calls <= 2 + 4 * levels + 7 * levels * found.size
+  }
 }
 
 test "every call is logarithmic, whatever the ranges and their order" {

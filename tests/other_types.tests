@@ -2,7 +2,7 @@
 // model's endpoints are small integers, which each test turns into its own type in the same order.
 import intervaltree { End, Handle, IntervalTree, Range }
 import random
-import ../number_line { ends_below, first_step, has_a_step, includes, share_a_step }
+import ../number_line { ends_below, first_step, free_runs, has_a_step, includes, share_a_step }
 
 const places = 8
 
@@ -37,6 +37,21 @@ fn spelled_range<K: Owned + Copy>(
 ) -> Range<K> {
   lower = spelled_end(range.lower, spellings, edit rng)
   Range { lower, upper: spelled_end(range.upper, spellings, edit rng) }
+}
+
+// Undoes `spelled_range`.
+fn places_of<K: Owned + Copy>(
+  range: Range<K>,
+  spellings: [List<K>],
+  before: fn(K, K) -> Bool,
+) -> Range<Int> {
+  ends = [range.lower, range.upper].map(end => match end {
+    :closed(at) => End<Int>.closed(spellings.count(place => before(place[0], at)))
+    :open(at) => End<Int>.open(spellings.count(place => before(place[0], at)))
+    :unbounded => End<Int>.unbounded
+  })
+
+  Range { lower: ends[0], upper: ends[1] }
 }
 
 fn expect_same_as_a_list<K: Owned + Copy>(
@@ -80,6 +95,11 @@ fn expect_same_as_a_list<K: Owned + Copy>(
       clashes = rows.filter(row => share_a_step(row.range, range)).map(name_of)
       expect tree.overlapping(query, before).map(found => found.value.name) == clashes
       expect tree.first_overlapping(query, before)?.value.name == clashes.first()
+
+      capacity = rng.below(clashes.size + 2)
+      free = free_runs(rows.map(row => row.range), range, capacity, places)
+      stretches = tree.free_stretches(query, capacity, before)
+      expect stretches.map(stretch => places_of(stretch, spellings, before)) == free
     }
   }
 }

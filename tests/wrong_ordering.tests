@@ -13,6 +13,8 @@ fn expect_no_harm(seed: u32, endpoints: [F64], before: fn(F64, F64) -> Bool) {
     _ = tree.covering(lower, before)
     _ = tree.overlapping(range, before) catch _ { continue }
     _ = tree.first_overlapping(range, before) catch _ {}
+    capacity = rng.below(stored.size + 2)
+    _ = tree.free_stretches(range, capacity, before) catch _ {}
     handles.push(tree.insert(range, handles.size, before) catch _ { continue })
     stored.push(handles.size - 1)
 
