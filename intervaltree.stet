@@ -206,6 +206,24 @@ pub fn IntervalTree.free_stretches(
   found
 }
 
+// Offers `suits` the stretches that `free_stretches` would list, in order and once each, and
+// returns the first that it accepts. Entries that start after that one ends cost nothing.
+pub fn IntervalTree.first_free_stretch(
+  self,
+  window: Range<K>,
+  capacity: Int,
+  suits: fn(Range<K>) -> Bool,
+  before: fn(K, K) -> Bool,
+) -> Range<K>? fails InvalidRange {
+  ends.check(window, before)
+  var stretches = Sweep.new(@root, window, capacity)
+  while stretches.next(before) is some(stretch) {
+    if suits(stretch) { return stretch }
+  }
+
+  none
+}
+
 // The claims above are written in terms of these definitions, which are never compiled.
 
 pub spec fn IntervalTree.contents(self) -> [Entry<K, V>] { avl.listed(@root) }

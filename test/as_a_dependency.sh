@@ -27,10 +27,20 @@ fn main() {
   handle = tree.insert(Range.closed("a", "c"), Ticket { seat: 7 }, (a, b) => counted(edit calls, a, b))
   covering = tree.covering("b", (a, b) => counted(edit calls, a, b)).size
   overlapping = tree.overlapping(Range.open("c", "d"), (a, b) => counted(edit calls, a, b)).size
+  clash = tree.first_overlapping(Range.open("b", "d"), (a, b) => counted(edit calls, a, b))?.value.seat else 0
+  free = tree.free_stretches(Range.closed("", "d"), 1, (a, b) => counted(edit calls, a, b))
+  var offers = 0
+  second = tree.first_free_stretch(Range.closed("", "d"), 1, _ => {
+    offers += 1
+    offers == 2
+  }, (a, b) => counted(edit calls, a, b))
+
   seat = tree.remove(handle, (a, b) => counted(edit calls, a, b))?.seat else 0
   Console.print("{covering} {overlapping} {seat} {tree.entries().size}")
+  Console.print("{clash} {free.size} {second == free.last()}")
 }
 END
 
 stet release
-test "$(out/main)" = "1 0 7 0"
+test "$(out/main)" = "1 0 7 0
+7 2 true"

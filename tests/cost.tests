@@ -110,6 +110,30 @@ test "every call is logarithmic, whatever the ranges and their order" {
   }
 }
 
+test "a stretch that suits costs nothing for the entries that start after it ends" {
+  shape = each(Shape.all)
+  var tree = IntervalTree<Int, Int>.new()
+  for n in 0..size { _ = tree.insert(nth_range(shape, n), 0, (a, b) => a < b) }
+
+  // In several shapes, one long run of bookings follows the first stretch.
+  for start in [-size, -1, 0, 7, size / 2, size] {
+    for capacity in [1, 2, 20] {
+      var calls = 0
+      window = Range<Int> { lower: :closed(start), upper: :unbounded }
+      stretch = tree.first_free_stretch(
+        window,
+        capacity,
+        _ => true,
+        (a, b) => counted(edit calls, a, b),
+      ) else continue
+      passed = tree.overlapping(Range { ..window, upper: stretch.upper }, (a, b) => a < b)
+
+      // It also pays for the one entry that ends the stretch.
+      expect calls <= 2 + 7 * levels * (passed.size + 1)
+    }
+  }
+}
+
 // If a node remembered an upper end that had been removed, answers would be right but slow.
 test "long ranges that have been removed don't slow queries down" {
   var tree = IntervalTree<Int, Int>.new(), long = List<Handle<Int>>()

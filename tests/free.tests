@@ -61,6 +61,42 @@ test "a place is free until as many entries as the capacity cover it" {
   expect tree.free_stretches(window, each(0, -1, Int.min_value()), ascending).is_empty()
 }
 
+fn lasts(range: Range<Int>, length: Int) -> Bool {
+  :closed(start) | :open(start) = range.lower else return true
+  :closed(end) | :open(end) = range.upper else return true
+  end - start >= length
+}
+
+// Keeps a record of an offer, and passes on the answer to it.
+fn noted(edit offered: List<Range<Int>>, stretch: Range<Int>, answer: Bool) -> Bool {
+  offered.push(stretch)
+  answer
+}
+
+test "stretches are offered in order until one suits" {
+  tree = tree_of([hours(9, 11), hours(12, 13), hours(16, 17)])
+  window = hours(8, 20)
+  var offered = List<Range<Int>>()
+  expect tree.first_free_stretch(
+    window,
+    1,
+    free => noted(edit offered, free, lasts(free, 2)),
+    ascending,
+  ) == hours(13, 16)
+  expect offered == [hours(8, 9), hours(11, 12), hours(13, 16)]
+
+  offered.clear()
+  expect tree.first_free_stretch(
+    window,
+    1,
+    free => noted(edit offered, free, lasts(free, 4)),
+    ascending,
+  ) is none
+  expect offered == [hours(8, 9), hours(11, 12), hours(13, 16), hours(17, 20)]
+
+  expect tree.first_free_stretch(window, 2, free => lasts(free, 4), ascending) == window
+}
+
 test "a backwards or empty window is refused, whatever the entries and the capacity" {
   tree = each(Tree.new(), tree_of([everything]))
   capacity = each(-1, 0, 1)
@@ -68,6 +104,21 @@ test "a backwards or empty window is refused, whatever the entries and the capac
   expect tree.first_overlapping(hours(5, 5), ascending) fails :empty
   expect tree.free_stretches(Range.closed(5, 4), capacity, ascending) fails :backwards
   expect tree.free_stretches(hours(5, 5), capacity, ascending) fails :empty
+
+  var offered = List<Range<Int>>()
+  expect tree.first_free_stretch(
+    Range.closed(5, 4),
+    capacity,
+    free => noted(edit offered, free, true),
+    ascending,
+  ) fails :backwards
+  expect tree.first_free_stretch(
+    hours(5, 5),
+    capacity,
+    free => noted(edit offered, free, true),
+    ascending,
+  ) fails :empty
+  expect offered.is_empty()
 }
 
 fn ignoring_case(a: Text, b: Text) -> Bool { a.lower_ascii() < b.lower_ascii() }
@@ -97,6 +148,17 @@ fn expect_same_as_counting(booked: [Range<Int>], window: Range<Int>, capacity: I
   tree = tree_of(booked)
   expected = free_runs(booked, window, capacity, places)
   expect tree.free_stretches(window, capacity, ascending) == expected
+
+  for refusals in 0..=expected.size {
+    var offered = List<Range<Int>>()
+    accepted = tree.first_free_stretch(window, capacity, free => {
+      offered.push(free)
+      offered.size > refusals
+    }, ascending)
+
+    expect accepted == expected.get(refusals)
+    expect offered == expected.first_items(refusals + 1)
+  }
 }
 
 test "any three small ranges leave free what counting does" {

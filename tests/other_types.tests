@@ -100,6 +100,10 @@ fn expect_same_as_a_list<K: Owned + Copy>(
       free = free_runs(rows.map(row => row.range), range, capacity, places)
       stretches = tree.free_stretches(query, capacity, before)
       expect stretches.map(stretch => places_of(stretch, spellings, before)) == free
+      expect tree
+          .first_free_stretch(query, capacity, _ => true, before)
+          .map(stretch => places_of(stretch, spellings, before))
+        == free.first()
     }
   }
 }

@@ -15,6 +15,7 @@ fn expect_no_harm(seed: u32, endpoints: [F64], before: fn(F64, F64) -> Bool) {
     _ = tree.first_overlapping(range, before) catch _ {}
     capacity = rng.below(stored.size + 2)
     _ = tree.free_stretches(range, capacity, before) catch _ {}
+    _ = tree.first_free_stretch(range, capacity, _ => rng.below(4) == 0, before) catch _ {}
     handles.push(tree.insert(range, handles.size, before) catch _ { continue })
     stored.push(handles.size - 1)
 
