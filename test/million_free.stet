@@ -1,0 +1,71 @@
+// Asks what's free among a million bookings. It fails if an answer is wrong, or if a query that
+// should stop early is slow. It goes by the clock, so it also sees work that compares no endpoints.
+import intervaltree { IntervalTree, Range }
+
+type Tree = IntervalTree<Int, Int>
+
+const count = 1_000_000
+const repeats = 10_000
+
+data TooSlow { call: Text, taken: Duration }
+data WrongAnswer { call: Text }
+
+fn ascending(a: Int, b: Int) -> Bool { a < b }
+
+fn onward(start: Int) -> Range<Int> { Range { lower: :closed(start), upper: :unbounded } }
+
+// `work` makes the call, and says whether its answer was right.
+fn expect_within<E>(limit: Duration, times: Int, call: Str, work: fn() -> Bool fails E) {
+  began = Clock.monotonic()
+  for _ in 0..times {
+    if not work() { fail WrongAnswer { call } }
+  }
+
+  taken = Clock.monotonic() - began
+  Console.print("{call}: {taken} for {times}")
+  if taken >= limit { fail TooSlow { call, taken } }
+}
+
+fn with_gaps() {
+  var tree = Tree.new()
+  for n in 0..count {
+    _ = tree.insert(Range.half_open(10 * n, 10 * n + 9), n, ascending)
+  }
+
+  window = onward(5_000_003)
+  expect_within(1s, repeats, "both first queries, with gaps", () => {
+    clash = tree.first_overlapping(window, ascending)
+    stretch = tree.first_free_stretch(window, 1, _ => true, ascending)
+    clash?.range == Range.half_open(5_000_000, 5_000_009)
+      and stretch == Range.half_open(5_000_009, 5_000_010)
+  })
+
+  expect_within(10s, 1, "a million stretches", () => {
+    stretches = tree.free_stretches(onward(0), 1, ascending)
+    stretches.size == count and stretches.last() == onward(9_999_999)
+  })
+}
+
+// Every booking overlaps all the others, and none has an upper endpoint to compare.
+fn piled_up() {
+  var tree = Tree.new()
+  for n in 0..count { _ = tree.insert(onward(n), n, ascending) }
+
+  window = onward(-1)
+  expect_within(1s, repeats, "both first queries, piled up", () => {
+    tree.first_overlapping(window, ascending)?.value == 0
+      and tree.first_free_stretch(window, 2, _ => true, ascending) == Range.half_open(-1, 1)
+  })
+
+  for capacity in [1, count / 2, count, Int.max_value()] {
+    expected = if capacity > count { window } else { Range.half_open(-1, capacity - 1) }
+    expect_within(10s, 1, "the stretches at capacity {capacity}", () => {
+      tree.free_stretches(window, capacity, ascending) == [expected]
+    })
+  }
+}
+
+fn main() {
+  with_gaps()
+  piled_up()
+}
