@@ -1,7 +1,7 @@
 # intervaltree
 A Stet package that stores values under ranges that may overlap, and finds those that cover a point
-or overlap another range. Endpoints can be of any type that you can order and copy, and values of
-any type that borrows nothing.
+or overlap another range, and the stretches that they leave free. Endpoints can be of any type that
+you can order and copy, and values of any type that borrows nothing.
 
 Add it to a program with `stet add DIR local/intervaltree`, where DIR is this folder.
 
@@ -27,6 +27,45 @@ fn main() {
 
 demo/main.stet is a longer example, which turns down bookings that clash.
 
+## Booking the next opening
+This finds the first time from 9 onward when a club with two courts has room for two hours, and
+books it.
+
+```stet
+import local/intervaltree { IntervalTree, Range }
+
+const courts = 2
+
+fn earlier(a: Int, b: Int) -> Bool { a < b }
+
+// The first hours of a free stretch, or none if it's too short or has no start.
+fn slot_in(stretch: Range<Int>, hours: Int) -> Range<Int>? {
+  :closed(start) | :open(start) = stretch.lower else return none
+  if stretch.upper is :closed(end) | :open(end) and end < start + hours { return none }
+  Range { lower: stretch.lower, upper: :open(start + hours) }
+}
+
+fn main() {
+  var club = IntervalTree<Int, Text>.new()
+  _ = club.insert(Range.half_open(9, 17), "Coaching", earlier)
+  _ = club.insert(Range.half_open(9, 11), "Ann", earlier)
+  _ = club.insert(Range.half_open(12, 13), "Bo", earlier)
+
+  hours = 2
+  from_now_on = Range<Int> { lower: :closed(9), upper: :unbounded }
+  opening =
+    club.first_free_stretch(from_now_on, courts, free => slot_in(free, hours) is not none, earlier)
+
+  // The opening is a whole stretch, which here never ends, so book just the part that's wanted.
+  if opening is some(stretch) and slot_in(stretch, hours) is some(slot) {
+    _ = club.insert(slot, "Cy", earlier)
+    Console.print("{slot.lower} to {slot.upper}")  // closed(13) to open(15)
+  }
+}
+```
+
+The tree counts bookings, and doesn't say which court each one gets.
+
 ## Calls
 | Call | What it does | Time, for n entries and k results |
 |-|-|-|
@@ -34,15 +73,26 @@ demo/main.stet is a longer example, which turns down bookings that clash.
 | `remove(handle, before)` | Takes the entry out and returns its value, or none if it's already gone. | log n |
 | `covering(point, before)` | Lists the entries that include a point. | (k + 1) log n |
 | `overlapping(range, before)` | Lists the entries that overlap a range. | (k + 1) log n |
+| `first_overlapping(window, before)` | Returns the first clash: the first entry that `overlapping` would list, or none. | log n |
+| `free_stretches(window, capacity, before)` | Lists the parts of the window that fewer entries than the capacity cover. | (m + 1) log n, where m entries overlap the window |
+| `first_free_stretch(window, capacity, suits, before)` | Returns the first of those that `suits` accepts, or none. | The same, but m leaves out entries that start after the answer ends |
 | `entries()` | Lists all the entries. | n |
 | `size` | Counts them. | constant |
 
 - **Ranges.** Each end is `:closed(x)`, `:open(x)` or `:unbounded`. `Range.closed(a, b)`,
   `Range.open(a, b)` and `Range.half_open(a, b)` make the usual ones. Only the ends are compared, so
   `Range.open(1, 2)` isn't empty, and overlaps itself, though it covers no integer.
-- **Refusals.** `insert` and `overlapping` fail with `:backwards` for a range such as
-  `Range.closed(2, 1)`, and with `:empty` for one such as `Range.half_open(1, 1)`. The tree doesn't
-  change, but the value that `insert` was given is dropped, even if it can't be copied.
+- **Refusals.** Every call that takes a range or a window fails with `:backwards` for one such as
+  `Range.closed(2, 1)`, and with `:empty` for one such as `Range.half_open(1, 1)`, whatever the
+  capacity. The tree doesn't change, but the value that `insert` was given is dropped, even if it
+  can't be copied. `first_overlapping` refuses exactly the same ranges, so asking it first protects
+  the value.
+- **Free stretches** come in order, and each is as long as it can be, even if the count changes
+  inside it. A stretch is open beside an entry's closed end, closed beside an open one, and has the
+  window's end at the window's edge. It may be a single point, or a range such as
+  `Range.open(1, 2)`. Nothing is free at a capacity of zero or less. Stretches aren't borrowed, so
+  you can keep them while you change the tree. `suits` is offered them whole, in order and once
+  each, until it accepts one.
 - **The ordering.** `before(a, b)` says whether a comes strictly before b. Pass the same one to every
   call on a tree. It has to be a strict weak order, which `<=` isn't, and nor is `<` once a float is
   NaN. The tree doesn't check that, and gives wrong answers without it. Two endpoints are at the same
@@ -51,7 +101,7 @@ demo/main.stet is a longer example, which turns down bookings that clash.
   that's still stored. So declare `type Number = F64 where not it.is_nan()` for your endpoints, and
   make them with `Number.of(x)`, which is none for a NaN. Or give NaN a place in the ordering, as
   `a < b or (b.is_nan() and not a.is_nan())` is proved to do.
-- **Results** are sorted by lower end: unbounded first, and closed before open at the same place.
+- **Entries** are sorted by lower end: unbounded first, and closed before open at the same place.
   Ties are in the order they were inserted. Each result has a `range`, a `value` and a `handle()`.
   They're borrowed from the tree, so to remove what you found, first collect the handles, as in
   `room.covering(12, earlier).map(entry => entry.handle())`.

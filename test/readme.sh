@@ -1,0 +1,24 @@
+#!/bin/sh
+# Runs the README's examples just as they're written there, in a program that adds the package.
+set -eu
+package=$PWD
+scratch=$(mktemp -d)
+trap 'rm -rf "$scratch"' EXIT
+
+stet new "$scratch/app" tool empty > /dev/null
+cd "$scratch/app"
+stet add "$package" local/intervaltree > /dev/null
+
+# Takes an example's number, counting from 1, and what it should print.
+expect_output() {
+  awk -v wanted="$1" '/^```/ { inside = /stet/ && ++seen == wanted; next } inside' \
+    "$package/README.md" > src/main.stet
+  printed=$(stet run src/main.stet)
+  echo "$printed"
+  test "$printed" = "$2"
+}
+
+expect_output 1 "Choir
+Chess
+0"
+expect_output 2 "closed(13) to open(15)"
