@@ -167,6 +167,22 @@ pub fn IntervalTree.first_overlapping(
   before: fn(K, K) -> Bool,
 ) -> read Entry<K, V>? fails InvalidRange {
   from self
+  claim if @is_valid(before) {
+    succeeds == is_nonempty(window.lower, window.upper, before)
+      and (fails :backwards) == window.is_backwards(before)
+  }
+
+  spec clashes = @contents().filter(stored => stored.range.overlaps(window, before))
+  claim if succeeds and @is_valid(before) {
+    if result is some(first) {
+      clashes.size > 0 and identical(first, clashes[0])
+    } else {
+      clashes.is_empty()
+    }
+  }
+
+  claim if succeeds and @is_valid(before) { comparisons() <= 2 + 4 * @depth() }
+  claim if fails { comparisons() <= 1 }
 
   ends.check(window, before)
   var search = avl.Search.new(@root)

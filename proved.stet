@@ -1,7 +1,7 @@
 // This file is only here for its proofs. The package's users can't import it.
 import ./ends { Range, is_nonempty, is_ordering }
 import ./entry { is_in_order }
-import ./intervaltree { Entry, Handle, IntervalTree }
+import ./intervaltree { Entry, Handle, IntervalTree, InvalidRange }
 
 fn ascending(a: Int, b: Int) -> Bool { a < b }
 
@@ -13,6 +13,7 @@ pub type Call<K: Owned, V: Owned> =
   | entries
   | covering(K)
   | overlapping(Range<K>)
+  | first_overlapping(Range<K>)
 
 // No series of calls panics or runs forever. Nothing is asked of `before` or of the handles. The
 // prover can't rule out running out of stack, but `IntervalTree.is_shallow` limits the depth.
@@ -36,6 +37,7 @@ fn make_calls<K: Owned + Copy, V: Owned>(
       :entries => _ = tree.entries().map(found => found.handle())
       :covering(point) => _ = tree.covering(point, before)
       :overlapping(range) => _ = tree.overlapping(range, before) catch _ { continue }
+      :first_overlapping(window) => _ = tree.first_overlapping(window, before) catch _ { continue }
     }
   }
 
@@ -173,6 +175,21 @@ proof fn names_only_its_entry(
   prove every stored in entries {
     found.handle().names(stored, before) == identical(stored, found)
   }
+}
+
+// Asking for the first clash protects a value: an insertion is refused only if that was, and then
+// for the same reason.
+pub fn ask_then_insert(
+  edit tree: IntervalTree<Int, Int>,
+  range: Range<Int>,
+  before: fn(Int, Int) -> Bool,
+) -> (InvalidRange?, InvalidRange?) {
+  claim if (old tree).is_valid(before) { result.0 == result.1 }
+
+  var asking: InvalidRange? = none, inserting: InvalidRange? = none
+  _ = tree.first_overlapping(range, before) catch reason { asking = reason }
+  _ = tree.insert(range, 0, before) catch reason { inserting = reason }
+  (asking, inserting)
 }
 
 // No clash is missed: two ranges that include the same point always overlap.

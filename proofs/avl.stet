@@ -167,6 +167,44 @@ proof fn nothing_on_the_right_starts_sooner<K: Owned + Copy, V: Owned>(
   }
 }
 
+// What's left for a search that has skipped some entries that end too early, and come to another.
+proof fn skips_to<K: Owned, V: Owned>(
+  skipped: [Entry<K, V>],
+  next: Entry<K, V>,
+  rest: [Entry<K, V>],
+  query: Range<K>,
+  before: fn(K, K) -> Bool,
+) {
+  spec all = skipped + [next] + rest
+  spec results = all.filter(entry => entry.range.overlaps(query, before))
+  spec later = rest.filter(entry => entry.range.overlaps(query, before))
+
+  require is_ordering(before), is_in_order(all, before)
+  require every entry in skipped { not is_nonempty(query.lower, entry.range.upper, before) }
+
+  claim is_in_order(rest, before)
+  claim identical(results, if next.range.overlaps(query, before) { [next] + later } else { later })
+  claim if not is_nonempty(next.range.lower, query.upper, before) { later.is_empty() }
+
+  prove every entry in rest { next.precedes(entry, before) }
+  prove skipped.filter(entry => entry.range.overlaps(query, before)).is_empty()
+  if not is_nonempty(next.range.lower, query.upper, before) {
+    prove every entry in rest { not is_nonempty(entry.range.lower, query.upper, before) } by {
+      earlier_starts_are_reached(next.range.lower, entry.range.lower, query.upper, before)
+    }
+  }
+}
+
+proof fn earlier_starts_are_reached<K>(
+  first: End<K>,
+  second: End<K>,
+  upper: End<K>,
+  before: fn(K, K) -> Bool,
+) {
+  require is_ordering(before), not starts_earlier(second, first, before)
+  claim if is_nonempty(second, upper, before) { is_nonempty(first, upper, before) }
+}
+
 // Why `covering` may search for a range.
 internal proof fn a_point_is_a_closed_range<K: Owned + Copy, V: Owned>(
   entries: [Entry<K, V>],

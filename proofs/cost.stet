@@ -82,3 +82,23 @@ proof fn something_ends_at_last_upper<K: Owned + Copy, V: Owned>(
     something_ends_at_last_upper(node.right, lower, before)
   }
 }
+
+// The comparisons that a search needs to get down to its next entry that ends late enough, or to
+// find that there's none. This is none if it has to climb back up first.
+spec fn Search.descent_left(self, lower: End<K>, before: fn(K, K) -> Bool) -> Int? {
+  if lasts_until(@subtree, lower, before) { return 1 + 4 * depth(@subtree) }
+  node = @ancestors.last() else return 1
+  if is_nonempty(lower, node.entry.range.upper, before) or lasts_until(node.right, lower, before) {
+    return 4 + 4 * depth(node.right)
+  }
+
+  none
+}
+
+spec fn lasts_until<K: Owned + Copy, V: Owned>(
+  tree: Tree<K, V>,
+  lower: End<K>,
+  before: fn(K, K) -> Bool,
+) -> Bool {
+  tree is some(node) and is_nonempty(lower, node.last_upper, before)
+}
