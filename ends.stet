@@ -140,6 +140,27 @@ pub spec fn Range.overlaps(self, other: Range<K>, before: fn(K, K) -> Bool) -> B
   is_nonempty(@lower, other.upper, before) and is_nonempty(other.lower, @upper, before)
 }
 
+// Like `includes`, but for the places between points too. A place is written as the lower end that
+// starts there, so `:closed(x)` is x, `:open(x)` is just after x, and `:unbounded` is before all.
+pub spec fn Range.covers(self, place: End<K>, before: fn(K, K) -> Bool) -> Bool {
+  not starts_earlier(place, @lower, before) and is_nonempty(place, @upper, before)
+}
+
+// Whether something lies between an upper end and a later lower end, so that they can't be joined.
+pub spec fn leaves_a_gap<K>(upper: End<K>, lower: End<K>, before: fn(K, K) -> Bool) -> Bool {
+  :closed(a) | :open(a) = upper else return false
+  :closed(b) | :open(b) = lower else return false
+  before(a, b) or (not before(b, a) and upper is :open(_) and lower is :open(_))
+}
+
+// The ranges are in order, none is empty, and no two overlap or could be joined.
+pub spec fn are_apart<K>(ranges: [Range<K>], before: fn(K, K) -> Bool) -> Bool {
+  (every range in ranges { is_nonempty(range.lower, range.upper, before) })
+    and every j in 0..ranges.size {
+      every i in 0..j { leaves_a_gap(ranges[i].upper, ranges[j].lower, before) }
+    }
+}
+
 pub spec fn starts_earlier<K>(first: End<K>, second: End<K>, before: fn(K, K) -> Bool) -> Bool {
   :closed(b) | :open(b) = second else return false
   :closed(a) | :open(a) = first else return true

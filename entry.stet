@@ -108,6 +108,15 @@ pub spec fn Handle.others_in<K: Owned, V: Owned>(
   entries.filter(entry => not @names(entry, before))
 }
 
+// How many of the entries cover a place.
+pub spec fn count_at<K: Owned, V: Owned>(
+  entries: [Entry<K, V>],
+  place: End<K>,
+  before: fn(K, K) -> Bool,
+) -> Int {
+  entries.count(entry => entry.range.covers(place, before))
+}
+
 // The entries, less any with this serial. Unlike `others_in`, this doesn't rely on the ordering.
 pub spec fn without_serial<K: Owned, V: Owned>(
   entries: [Entry<K, V>],

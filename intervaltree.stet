@@ -8,8 +8,8 @@ pub module
 must only panic explicitly
 
 import ./avl
-import ./ends { comparisons, is_nonempty, is_ordering }
-import ./entry { is_in_order, with_entry, without_serial }
+import ./ends { are_apart, comparisons, is_nonempty, is_ordering }
+import ./entry { count_at, is_in_order, with_entry, without_serial }
 import ./sweep { Sweep }
 
 pub type End<K> = ends.End<K>
@@ -216,10 +216,43 @@ pub fn IntervalTree.free_stretches(
   capacity: Int,
   before: fn(K, K) -> Bool,
 ) -> List<Range<K>> fails InvalidRange {
+  claim if @is_valid(before) {
+    succeeds == is_nonempty(window.lower, window.upper, before)
+      and (fails :backwards) == window.is_backwards(before)
+  }
+
+  claim if succeeds and @is_valid(before) {
+    every place: End<K> {
+      result.any(stretch => stretch.covers(place, before))
+        == @is_free(place, window, capacity, before)
+    }
+  }
+
+  claim if succeeds and @is_valid(before) { are_apart(result, before) }
+
   ends.check(window, before)
   var stretches = Sweep.new(@root, window, capacity), found = List<Range<K>>()
-  while stretches.next(before) is some(stretch) { found.push(stretch) }
-  found
+  proof if @is_valid(before) { sweep.only_clashes_count(@contents(), window, before) }
+  loop {
+    decreases stretches.steps_left()
+    invariant if @is_valid(before) { stretches.is_valid(before) and are_apart(found, before) }
+    invariant if @is_valid(before) { stretches.is_beyond(found, before) }
+    invariant if @is_valid(before) {
+      every place: End<K> {
+        @is_free(place, window, capacity, before)
+          == (found.any(earlier => earlier.covers(place, before))
+            or stretches.will_find(place, before))
+      }
+    }
+
+    spec previous = stretches
+    stretch = stretches.next(before) else return found
+    proof if @is_valid(before) {
+      sweep.stays_apart(found, stretch, previous, stretches, before)
+    }
+
+    found.push(stretch)
+  }
 }
 
 // Offers `suits` the stretches that `free_stretches` would list, in order and once each, and
@@ -231,9 +264,16 @@ pub fn IntervalTree.first_free_stretch(
   suits: fn(Range<K>) -> Bool,
   before: fn(K, K) -> Bool,
 ) -> Range<K>? fails InvalidRange {
+  claim if @is_valid(before) {
+    succeeds == is_nonempty(window.lower, window.upper, before)
+      and (fails :backwards) == window.is_backwards(before)
+  }
+
   ends.check(window, before)
   var stretches = Sweep.new(@root, window, capacity)
   while stretches.next(before) is some(stretch) {
+    decreases stretches.steps_left()
+
     if suits(stretch) { return stretch }
   }
 
@@ -243,6 +283,17 @@ pub fn IntervalTree.first_free_stretch(
 // The claims above are written in terms of these definitions, which are never compiled.
 
 pub spec fn IntervalTree.contents(self) -> [Entry<K, V>] { avl.listed(@root) }
+
+// Whether a place is in the window, and fewer entries than the capacity cover it.
+pub spec fn IntervalTree.is_free(
+  self,
+  place: End<K>,
+  window: Range<K>,
+  capacity: Int,
+  before: fn(K, K) -> Bool,
+) -> Bool {
+  window.covers(place, before) and count_at(@contents(), place, before) < capacity
+}
 
 // How many entries have ever been inserted.
 pub spec fn IntervalTree.insertions(self) -> Int { @next_serial }

@@ -1,6 +1,6 @@
 // This file is only here for its proofs. The package's users can't import it.
-import ./ends { Range, is_nonempty, is_ordering }
-import ./entry { is_in_order }
+import ./ends { End, Range, beside, is_nonempty, is_ordering, leaves_a_gap, starts_earlier }
+import ./entry { count_at, is_in_order, with_entry }
 import ./intervaltree { Entry, Handle, IntervalTree, InvalidRange }
 
 fn ascending(a: Int, b: Int) -> Bool { a < b }
@@ -14,11 +14,14 @@ pub type Call<K: Owned, V: Owned> =
   | covering(K)
   | overlapping(Range<K>)
   | first_overlapping(Range<K>)
+  | free_stretches(Range<K>, Int)
+  | first_free_stretch(Range<K>, Int)
 
 // No series of calls panics or runs forever. Nothing is asked of `before` or of the handles. The
 // prover can't rule out running out of stack, but `IntervalTree.is_shallow` limits the depth.
 fn make_calls<K: Owned + Copy, V: Owned>(
   take calls: List<Call<K, V>>,
+  suits: fn(Range<K>) -> Bool,
   before: fn(K, K) -> Bool,
 ) -> IntervalTree<K, V> {
   claim never panics except ["deep recursion"]
@@ -38,6 +41,12 @@ fn make_calls<K: Owned + Copy, V: Owned>(
       :covering(point) => _ = tree.covering(point, before)
       :overlapping(range) => _ = tree.overlapping(range, before) catch _ { continue }
       :first_overlapping(window) => _ = tree.first_overlapping(window, before) catch _ { continue }
+      :free_stretches(window, capacity) => {
+        _ = tree.free_stretches(window, capacity, before) catch _ { continue }
+      }
+      :first_free_stretch(window, capacity) => {
+        _ = tree.first_free_stretch(window, capacity, suits, before) catch _ { continue }
+      }
     }
   }
 
@@ -47,24 +56,40 @@ fn make_calls<K: Owned + Copy, V: Owned>(
 // Generic code is proved just for the types that it's used with. These four have the claims of
 // `make_calls`, and of every method, proved for theirs.
 
-pub fn with_ints(take calls: List<Call<Int, Int>>, before: fn(Int, Int) -> Bool) {
-  _ = make_calls(calls, before)
+pub fn with_ints(
+  take calls: List<Call<Int, Int>>,
+  suits: fn(Range<Int>) -> Bool,
+  before: fn(Int, Int) -> Bool,
+) {
+  _ = make_calls(calls, suits, before)
 }
 
 pub unique type Ticket { name: Text }
 
-pub fn with_texts(take calls: List<Call<Text, Ticket>>, before: fn(Text, Text) -> Bool) {
-  _ = make_calls(calls, before)
+pub fn with_texts(
+  take calls: List<Call<Text, Ticket>>,
+  suits: fn(Range<Text>) -> Bool,
+  before: fn(Text, Text) -> Bool,
+) {
+  _ = make_calls(calls, suits, before)
 }
 
-pub fn with_floats(take calls: List<Call<F64, Text>>, before: fn(F64, F64) -> Bool) {
-  _ = make_calls(calls, before)
+pub fn with_floats(
+  take calls: List<Call<F64, Text>>,
+  suits: fn(Range<F64>) -> Bool,
+  before: fn(F64, F64) -> Bool,
+) {
+  _ = make_calls(calls, suits, before)
 }
 
 pub type Number = F64 where not it.is_nan()
 
-pub fn with_numbers(take calls: List<Call<Number, Text>>, before: fn(Number, Number) -> Bool) {
-  _ = make_calls(calls, before)
+pub fn with_numbers(
+  take calls: List<Call<Number, Text>>,
+  suits: fn(Range<Number>) -> Bool,
+  before: fn(Number, Number) -> Bool,
+) {
+  _ = make_calls(calls, suits, before)
 }
 
 // Removing an entry just inserted gives its value back and restores the contents. The queries'
@@ -190,6 +215,56 @@ pub fn ask_then_insert(
   _ = tree.first_overlapping(range, before) catch reason { asking = reason }
   _ = tree.insert(range, 0, before) catch reason { inserting = reason }
   (asking, inserting)
+}
+
+// Nothing is overbooked: any free stretch can be inserted as it is, and no place in it is then
+// covered by more entries than the capacity.
+pub fn book_a_stretch(
+  edit tree: IntervalTree<Int, Int>,
+  window: Range<Int>,
+  capacity: Int,
+  pick: Size,
+  before: fn(Int, Int) -> Bool,
+) -> Range<Int>? {
+  claim if (old tree).is_valid(before) { succeeds }
+  claim if (old tree).is_valid(before) and succeeds and result is some(booked) {
+    every place: End<Int> {
+      if booked.covers(place, before) { count_at(tree.contents(), place, before) <= capacity }
+    }
+  }
+
+  stretches = tree.free_stretches(window, capacity, before) catch _ { return none }
+  stretch = try stretches.get(pick)
+  spec added = Entry.of(stretch, 0, tree.insertions())
+  proof if tree.is_valid(before) { an_entry_counts_once(tree.contents(), added, before) }
+  _ = tree.insert(stretch, 0, before)
+  stretch
+}
+
+proof fn an_entry_counts_once(
+  entries: [Entry<Int, Int>],
+  added: Entry<Int, Int>,
+  before: fn(Int, Int) -> Bool,
+) {
+  claim every place: End<Int> {
+    count_at(with_entry(entries, added, before), place, before)
+      <= count_at(entries, place, before) + 1
+  }
+}
+
+// The places in the claims on free stretches take in every point, and the gaps between integers.
+pub proof fn places_are_points_and_gaps(range: Range<Int>, a: Int, b: Int, point: Int) {
+  claim range.covers(:closed(point), ascending) == range.includes(point, ascending)
+  claim Range.open(a, b).covers(:open(point), ascending) == (a <= point < b)
+  claim Range.closed(a, b).covers(:open(point), ascending) == (a <= point < b)
+}
+
+// Two stretches that are said to be apart have a place between them that's in neither.
+pub proof fn a_gap_has_a_place(first: Range<Int>, second: Range<Int>) {
+  require leaves_a_gap(first.upper, second.lower, ascending)
+  claim beside(first.upper) is some(place)
+    and not is_nonempty(place, first.upper, ascending)
+    and starts_earlier(place, second.lower, ascending)
 }
 
 // No clash is missed: two ranges that include the same point always overlap.

@@ -1,7 +1,13 @@
 // Finds the free stretches of a window one at a time, by going through the entries that overlap it
 // in order.
+part proofs/sweep
+
 import ./avl { Search, Tree }
-import ./ends { End, Range, beside, ends_before, reaches }
+import ./ends {
+  End, Range, are_apart, beside, ends_before, is_nonempty, is_ordering, leaves_a_gap, reaches,
+  starts_earlier,
+}
+import ./entry { Entry, count_at, is_in_order }
 
 internal type Sweep<K: Owned + Copy, V: Owned> {
   window: read Range<K>,
@@ -23,12 +29,56 @@ internal fn Sweep.new(tree: Tree<K, V>, window: Range<K>, capacity: Int) -> Swee
 
 // The next free stretch. This looks no further than the entry that ends it.
 internal fn Sweep.next(edit self, before: fn(K, K) -> Bool) -> Range<K>? {
+  spec was_valid = (old self).is_valid(before)
+  claim if result is not none { @steps_left() < (old self).steps_left() }
+  claim if result is none { @start is none }
+  claim if was_valid { @is_valid(before) }
+  claim if was_valid {
+    every place: End<K> {
+      (old self).will_find(place, before)
+        == (is_in(place, result, before) or @will_find(place, before))
+    }
+  }
+
+  claim if was_valid and result is some(stretch) {
+    is_nonempty(stretch.lower, stretch.upper, before)
+      and has_begun(old @start, stretch.lower, before)
+      and is_clear_of(@start, stretch, before)
+  }
+
   while @start is not none {
+    decreases @search.unvisited().size
+    invariant @search.unvisited().size <= (old @search).unvisited().size
+    invariant @start is none or old @start is not none
+    invariant if was_valid { @is_valid(before) }
+    invariant if was_valid {
+      every place: End<K> {
+        @will_find(place, before) == (old self).will_find(place, before)
+      }
+    }
+
+    invariant if was_valid and @start is some(start) { has_begun(old @start, start, before) }
+
+    spec earlier = self
     entry = @search.next(@window, before)
       else return stretch_between(try @start.take(), @window.upper, before)
 
+    proof if was_valid {
+      prove entry.range.overlaps(@window, before)
+      prove is_in_order(earlier.search.remaining(@window, before), before)
+      counts_begin_at_the_first(entry, @search.remaining(@window, before), before)
+      earlier_places_are_reached(entry.range.lower, @window.upper, before)
+    }
+
     full_until = occupy(edit @uppers, entry.range, @capacity, before) else continue
     stretch = skip_full(edit @start, entry.range.lower, full_until, before)
+    proof if was_valid {
+      earlier_places_are_reached(entry.range.lower, full_until, before)
+      if earlier.start is some(middle) and @start is some(last) {
+        stays_begun(old @start, middle, last, before)
+      }
+    }
+
     if stretch is not none { return stretch }
   }
 
@@ -43,9 +93,26 @@ fn occupy<K>(
   capacity: Int,
   before: fn(K, K) -> Bool,
 ) -> read End<K>? {
+  spec was_valid = is_ordering(before) and has_room((old uppers).items(), capacity, before)
+  claim if was_valid { has_room(uppers.items(), capacity, before) }
+  claim if was_valid and result is some(upper) { is_nonempty(range.lower, upper, before) }
+  claim if was_valid {
+    every place: End<K> {
+      accounts_for(place, (old uppers).items(), uppers.items(), range, result, capacity, before)
+    }
+  }
+
+  proof if was_valid { uppers_are_ordered(uppers.items() + [range.upper], before) }
   uppers.push(range.upper, (a, b) => ends_before(a, b, before))
   if uppers.size < capacity { return none }
+
+  spec all = uppers.items()
+  proof if was_valid { uppers_are_ordered(all, before) }
   first = try uppers.pop((a, b) => ends_before(a, b, before))
+  proof if was_valid {
+    full_until_the_first_ends((old uppers).items(), all, uppers.items(), first, range, before)
+  }
+
   if reaches(first, range.lower, before) { first } else { none }
 }
 
@@ -56,6 +123,29 @@ fn skip_full<K: Owned + Copy>(
   upper: End<K>,
   before: fn(K, K) -> Bool,
 ) -> Range<K>? {
+  spec is_valid = is_ordering(before) and is_nonempty(lower, upper, before)
+  claim start is none or old start is not none
+  claim if is_valid and start is some(next) { has_begun(old start, next, before) }
+  claim if is_valid {
+    every place: End<K> {
+      is_in(place, result, before)
+        == (has_begun(old start, place, before) and starts_earlier(place, lower, before))
+    }
+  }
+
+  claim if is_valid {
+    every place: End<K> {
+      has_begun(start, place, before)
+        == (has_begun(old start, place, before) and not is_nonempty(place, upper, before))
+    }
+  }
+
+  claim if is_valid and result is some(stretch) {
+    is_nonempty(stretch.lower, stretch.upper, before)
+      and identical(old start, some(stretch.lower))
+      and is_clear_of(start, stretch, before)
+  }
+
   // It may lie within one that has already been skipped.
   if not reaches(upper, try start, before) { return none }
   free_from = try replace(edit start, beside(upper))
@@ -68,4 +158,66 @@ fn stretch_between<K: Owned + Copy>(
   before: fn(K, K) -> Bool,
 ) -> Range<K>? {
   if reaches(upper, lower, before) { Range { lower, upper } } else { none }
+}
+
+// Whether a place is in one of the stretches that `next` has yet to return. It does no harm to
+// count the `uppers` from before their entries start, since they're too few to fill a place.
+internal spec fn Sweep.will_find(self, place: End<K>, before: fn(K, K) -> Bool) -> Bool {
+  later = count_at(@search.remaining(@window, before), place, before)
+  has_begun(@start, place, before)
+    and is_nonempty(place, @window.upper, before)
+    and count_reaching(@uppers.items(), place, before) + later < @capacity
+}
+
+internal spec fn Sweep.is_valid(self, before: fn(K, K) -> Bool) -> Bool {
+  is_ordering(before)
+    and (@start is none
+      or (@search.is_valid(before) and has_room(@uppers.items(), @capacity, before)))
+}
+
+internal spec fn Sweep.steps_left(self) -> Int {
+  @search.unvisited().size + Int(@start is not none)
+}
+
+// Whether no stretch that's still to come could be joined to one of these.
+internal spec fn Sweep.is_beyond(self, stretches: [Range<K>], before: fn(K, K) -> Bool) -> Bool {
+  every stretch in stretches { is_clear_of(@start, stretch, before) }
+}
+
+spec fn has_room<K>(uppers: [read End<K>], capacity: Int, before: fn(K, K) -> Bool) -> Bool {
+  uppers.size < capacity and is_heap(uppers, (a, b) => ends_before(a, b, before))
+}
+
+spec fn count_reaching<K>(uppers: [read End<K>], place: End<K>, before: fn(K, K) -> Bool) -> Int {
+  uppers.count(upper => is_nonempty(place, upper, before))
+}
+
+// From where a range starts, a place is either reported as full, or still has its exact count.
+spec fn accounts_for<K>(
+  place: End<K>,
+  earlier: [read End<K>],
+  kept: [read End<K>],
+  range: Range<K>,
+  full_until: read End<K>?,
+  capacity: Int,
+  before: fn(K, K) -> Bool,
+) -> Bool {
+  if starts_earlier(place, range.lower, before) { return true }
+  count = count_reaching(earlier, place, before) + Int(is_nonempty(place, range.upper, before))
+  if full_until is some(upper) and is_nonempty(place, upper, before) { return count >= capacity }
+  count_reaching(kept, place, before) == count
+}
+
+spec fn has_begun<K>(start: End<K>?, place: End<K>, before: fn(K, K) -> Bool) -> Bool {
+  start is some(lower) and not starts_earlier(place, lower, before)
+}
+
+spec fn is_in<K>(place: End<K>, stretch: Range<K>?, before: fn(K, K) -> Bool) -> Bool {
+  stretch is some(range) and range.covers(place, before)
+}
+
+// Whether nothing from `start` on could be joined to a stretch.
+spec fn is_clear_of<K>(start: End<K>?, stretch: Range<K>, before: fn(K, K) -> Bool) -> Bool {
+  lower = start else return true
+  leaves_a_gap(stretch.upper, lower, before)
 }
