@@ -230,6 +230,9 @@ pub fn IntervalTree.free_stretches(
 
   claim if succeeds and @is_valid(before) { are_apart(result, before) }
 
+  spec all = @swept(window, capacity, before)
+  claim if succeeds and @is_valid(before) { identical(result, all) }
+
   ends.check(window, before)
   var stretches = Sweep.new(@root, window, capacity), found = List<Range<K>>()
   proof if @is_valid(before) { sweep.only_clashes_count(@contents(), window, before) }
@@ -237,6 +240,7 @@ pub fn IntervalTree.free_stretches(
     decreases stretches.steps_left()
     invariant if @is_valid(before) { stretches.is_valid(before) and are_apart(found, before) }
     invariant if @is_valid(before) { stretches.is_beyond(found, before) }
+    invariant if @is_valid(before) { identical(found + stretches.remaining(before), all) }
     invariant if @is_valid(before) {
       every place: End<K> {
         @is_free(place, window, capacity, before)
@@ -269,10 +273,16 @@ pub fn IntervalTree.first_free_stretch(
       and (fails :backwards) == window.is_backwards(before)
   }
 
+  spec expected = @swept(window, capacity, before).first_where(stretch => suits(stretch))
+  claim if succeeds and @is_valid(before) { identical(result, expected) }
+
   ends.check(window, before)
   var stretches = Sweep.new(@root, window, capacity)
   while stretches.next(before) is some(stretch) {
     decreases stretches.steps_left()
+    invariant if @is_valid(before) {
+      identical(stretches.remaining(before).first_where(later => suits(later)), expected)
+    }
 
     if suits(stretch) { return stretch }
   }
@@ -293,6 +303,16 @@ pub spec fn IntervalTree.is_free(
   before: fn(K, K) -> Bool,
 ) -> Bool {
   window.covers(place, before) and count_at(@contents(), place, before) < capacity
+}
+
+// What `free_stretches` returns.
+pub spec fn IntervalTree.swept(
+  self,
+  window: Range<K>,
+  capacity: Int,
+  before: fn(K, K) -> Bool,
+) -> [Range<K>] {
+  Sweep.new(@root, window, capacity).remaining(before)
 }
 
 // How many entries have ever been inserted.

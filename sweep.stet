@@ -169,6 +169,22 @@ internal spec fn Sweep.will_find(self, place: End<K>, before: fn(K, K) -> Bool) 
     and count_reaching(@uppers.items(), place, before) + later < @capacity
 }
 
+// The stretches that `next` has yet to return. This calls the code, so it says nothing of what's
+// free. It's for claiming that two queries agree.
+internal spec fn Sweep.remaining(self, before: fn(K, K) -> Bool) -> [Range<K>] {
+  decreases @steps_left()
+
+  (stretch, rest) = @advanced(before) else return []
+  [stretch] + rest.remaining(before)
+}
+
+// `next`, in a form that a claim can call.
+fn Sweep.advanced(self, before: fn(K, K) -> Bool) -> (Range<K>, Sweep<K, V>)? {
+  var rest = copy self
+  stretch = try rest.next(before)
+  (stretch, rest)
+}
+
 internal spec fn Sweep.is_valid(self, before: fn(K, K) -> Bool) -> Bool {
   is_ordering(before)
     and (@start is none
