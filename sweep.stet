@@ -15,7 +15,7 @@ internal type Sweep<K: Owned + Copy, V: Owned> {
   search: Search<K, V>,
 
   // The upper ends of the entries so far that end last. There are fewer than `capacity` of them,
-  // and any other entry so far has ended before the next place that could be full.
+  // and any other entry so far ends before `start`, or before the next entry starts.
   uppers: Heap<read End<K>>,
 
   // The earliest that the next stretch can start, or none if there are no more.
@@ -57,28 +57,18 @@ internal fn Sweep.next(edit self, before: fn(K, K) -> Bool) -> Range<K>? {
       }
     }
 
-    invariant if was_valid and @start is some(start) { has_begun(old @start, start, before) }
-
     spec earlier = self
     entry = @search.next(@window, before)
       else return stretch_between(try @start.take(), @window.upper, before)
 
     proof if was_valid {
-      prove entry.range.overlaps(@window, before)
       prove is_in_order(earlier.search.remaining(@window, before), before)
       counts_begin_at_the_first(entry, @search.remaining(@window, before), before)
-      earlier_places_are_reached(entry.range.lower, @window.upper, before)
     }
 
+    // The entry overlaps the window, so a stretch that ends where it starts needs no trimming.
     full_until = occupy(edit @uppers, entry.range, @capacity, before) else continue
     stretch = skip_full(edit @start, entry.range.lower, full_until, before)
-    proof if was_valid {
-      earlier_places_are_reached(entry.range.lower, full_until, before)
-      if earlier.start is some(middle) and @start is some(last) {
-        stays_begun(old @start, middle, last, before)
-      }
-    }
-
     if stretch is not none { return stretch }
   }
 

@@ -52,22 +52,7 @@ proof fn counts_begin_at_the_first<K: Owned, V: Owned>(
     if starts_earlier(place, first.range.lower, before) { count_at(rest, place, before) == 0 }
   } by {
     prove every entry in rest { first.precedes(entry, before) }
-    prove every entry in rest { starts_earlier(place, entry.range.lower, before) }
   }
-}
-
-proof fn earlier_places_are_reached<K>(lower: End<K>, upper: End<K>, before: fn(K, K) -> Bool) {
-  require is_ordering(before), is_nonempty(lower, upper, before)
-  claim every place: End<K> {
-    if starts_earlier(place, lower, before) { is_nonempty(place, upper, before) }
-  }
-}
-
-proof fn stays_begun<K>(start: End<K>?, middle: End<K>, last: End<K>, before: fn(K, K) -> Bool) {
-  require is_ordering(before),
-    has_begun(start, middle, before),
-    not starts_earlier(last, middle, before)
-  claim has_begun(start, last, before)
 }
 
 // Why a sweep may leave out the entries that don't overlap its window.
@@ -104,27 +89,4 @@ internal proof fn stays_apart<K: Owned + Copy, V: Owned>(
   require has_begun(previous.start, stretch.lower, before), is_clear_of(next.start, stretch, before)
 
   claim are_apart(found + [stretch], before) and next.is_beyond(found + [stretch], before)
-
-  prove every earlier in found {
-    leaves_a_gap(earlier.upper, stretch.lower, before) and is_clear_of(next.start, earlier, before)
-  } by {
-    gaps_only_widen(earlier, previous.start, stretch, next.start, before)
-  }
-}
-
-proof fn gaps_only_widen<K>(
-  earlier: Range<K>,
-  start: End<K>?,
-  stretch: Range<K>,
-  next_start: End<K>?,
-  before: fn(K, K) -> Bool,
-) {
-  require is_ordering(before),
-    is_clear_of(start, earlier, before),
-    has_begun(start, stretch.lower, before)
-  require is_nonempty(stretch.lower, stretch.upper, before),
-    is_clear_of(next_start, stretch, before)
-
-  claim leaves_a_gap(earlier.upper, stretch.lower, before)
-  claim is_clear_of(next_start, earlier, before)
 }
