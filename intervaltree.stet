@@ -232,6 +232,7 @@ pub fn IntervalTree.free_stretches(
 
   spec all = @swept(window, capacity, before)
   claim if succeeds and @is_valid(before) { identical(result, all) }
+  claim if fails { comparisons() <= 1 }
 
   ends.check(window, before)
   var stretches = Sweep.new(@root, window, capacity), found = List<Range<K>>()
@@ -275,6 +276,7 @@ pub fn IntervalTree.first_free_stretch(
 
   spec expected = @swept(window, capacity, before).first_where(stretch => suits(stretch))
   claim if succeeds and @is_valid(before) { identical(result, expected) }
+  claim if fails { comparisons() <= 1 }
 
   ends.check(window, before)
   var stretches = Sweep.new(@root, window, capacity)
