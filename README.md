@@ -119,19 +119,25 @@ endpoints take about 100 MB, and a call in random order takes 1 to 2 microsecond
 ## What's proved
 The proofs are for Int endpoints with Int values, Text endpoints with a value that can't be copied,
 and F64 or `Number` endpoints with Text values. They hold after any series of calls, and assume that
-`before` returns and has no side effects.
+`before` and `suits` return and have no side effects.
 
 Under every strict weak order, which `<` is proved to be for Int, Text and `Number`:
 - `covering` and `overlapping` return exactly the entries that checking each in turn would, sorted
   by lower end, with ties in the order they were inserted.
+- `first_overlapping` returns the first entry that `overlapping` would, or none if there's none.
+- `free_stretches` covers exactly the places in the window that fewer entries than the capacity
+  cover, counting the gaps between points as places too. The stretches are in order, none is empty,
+  and no two overlap or could be joined.
+- `first_free_stretch` returns the first of those that `suits` accepts, or none if it accepts none.
 - An insertion adds one entry, with the given range and value. It returns that entry's `handle()`,
   which names no other entry.
 - A removal takes out the handle's entry and no other, and returns its value. If there's no such
   entry, it changes nothing.
-- `insert` and `overlapping` refuse a range exactly when it's backwards or empty, and say which. A
-  refusal changes nothing.
-- A query with k results compares two ends at most 2 + 4d(k + 1) times, where d is the tree's depth.
-  That counts unbounded ends too, and holds however wide the query is.
+- Every call that takes a range or a window refuses it exactly when it's backwards or empty, and
+  says which. A refusal changes nothing.
+- With k results, `covering` and `overlapping` compare two ends at most 2 + 4d(k + 1) times, where d
+  is the tree's depth, and `first_overlapping` does at most 2 + 4d times. That counts unbounded ends
+  too, and holds however wide the query is.
 
 Even under a wrong ordering:
 - No call panics or runs forever, in any series of up to 2^48 calls, unless it runs out of stack or
@@ -146,6 +152,8 @@ For Int endpoints and values only, under every strict weak order:
 - Until then it finds its entry, however many others come and go.
 - The `handle()` of a result of `overlapping` removes that result, and leaves all the other entries.
 - Removing an entry just inserted restores the earlier contents, and so all earlier answers.
+- Any of the `free_stretches` can be inserted as it is, and no place in it is then covered by more
+  entries than the capacity.
 - Two ranges that include the same point always count as overlapping.
 
 Under `<` on Ints, `Range.closed`, `Range.open` and `Range.half_open` include just the points that
@@ -156,14 +164,22 @@ they're named for.
   count the calls of `before` for eleven patterns of ranges, test/against_a_scan.stet times calls
   with unbounded ends and wide queries that find little, test/long_endpoint.stet times calls beside
   a long `Frozen<Text>`, and test/million.stet runs a million entries.
+- The times of `free_stretches` and `first_free_stretch`, and so that the second stops early. Tests
+  count the calls of `before` for the same patterns, and test/million_free.stet times both, and
+  `first_overlapping`, among a million entries.
+- That `suits` is offered the stretches in order and once each, and nothing if the window is refused.
 - The time of `entries()`, which test/against_a_scan.stet compares with a query for everything.
 - Plain `<` on F64 endpoints that just happen not to be NaN.
 
 The tests also compare queries with a plain list, after generated insertions and removals, for Int,
-Text and float endpoints. Other endpoint types are neither proved nor tested here. To rely on one,
-write a claim on your own function that calls the package.
+Text and float endpoints, and test/readme.sh runs the examples above. Other endpoint types are
+neither proved nor tested here. To rely on one, write a claim on your own function that calls the
+package.
 
 ## What's checked at run time
 The package has no call of `panic`, but `stet add` reports 8 guards. Three are on counters: the
 size, the number of insertions and a node's height. Those are proved not to fail in 2^48 calls. Five
 check the stack in a recursion, which only goes one call deeper for each level of the tree.
+
+It also reports 4 loops that may not terminate, which are behind the first clash and the free
+stretches. They're proved to end, even under a wrong ordering.
