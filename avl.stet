@@ -3,8 +3,8 @@
 part search, proofs/avl, proofs/cost
 
 import ./ends {
-  End, Range, comparisons, ends_before, ends_earlier, is_nonempty, is_ordering, reaches,
-  starts_before, starts_earlier,
+  End, InvalidRange, Range, comparisons, ends_before, ends_earlier, is_nonempty, is_ordering,
+  reaches, starts_before, starts_earlier,
 }
 import ./entry { Entry, Handle, is_in_order, with_entry, without_serial }
 
@@ -127,6 +127,26 @@ fn unlink_root<K: Owned + Copy, V: Owned>(edit tree: Tree<K, V>) -> Entry<K, V>?
   Node { entry, left, right, .. } = take root.value
   tree = if left is none { right } else { left }
   entry
+}
+
+// Changes the upper end of the handle's entry, and returns the old one. The order doesn't depend on
+// upper ends, so no node moves. If there's no such entry, or it refuses, the tree is left as it
+// was.
+internal fn change_upper<K: Owned + Copy, V: Owned>(
+  edit tree: Tree<K, V>,
+  handle: Handle<K>,
+  take upper: End<K>,
+  before: fn(K, K) -> Bool,
+) -> End<K>? fails InvalidRange {
+  edit node = tree else return none
+  previous = match handle.side_of(node.entry, before) {
+    :left => try change_upper(edit node.left, handle, upper, before)
+    :right => try change_upper(edit node.right, handle, upper, before)
+    :here => node.entry.change_upper(upper, before)
+  }
+
+  node.refresh(before)
+  previous
 }
 
 // Adds every entry to `found`, in order.

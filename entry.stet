@@ -1,5 +1,5 @@
 // What a tree stores, and the order that it keeps it in.
-import ./ends { End, Range, is_ordering, starts_before, starts_earlier }
+import ./ends { End, InvalidRange, Range, is_ordering, starts_before, starts_earlier }
 
 // A value and the range that it's stored under.
 pub type Entry<K: Owned, V: Owned> {
@@ -24,6 +24,17 @@ pub fn Entry.handle<K: Owned + Copy, V: Owned>(self) -> Handle<K> {
 }
 
 internal fn Entry.into_value(take self) -> V { take @value }
+
+// Returns the old upper end. The lower end and the serial stay, and so the handle does too.
+internal fn Entry.change_upper<K: Owned + Copy, V: Owned>(
+  edit self,
+  take upper: End<K>,
+  before: fn(K, K) -> Bool,
+) -> End<K> fails InvalidRange {
+  range = Range { lower: @range.lower, upper }
+  ends.check(range, before)
+  replace(edit @range.upper, range.upper)
+}
 
 internal type Side = left | here | right
 

@@ -119,6 +119,19 @@ pub fn IntervalTree.remove(edit self, handle: Handle<K>, before: fn(K, K) -> Boo
   removed.into_value()
 }
 
+// Changes an entry's upper end and returns the old one, or returns none if the entry has been
+// removed. The entry keeps its value, its handle and its place among the answers.
+//
+// It refuses an end that would leave the entry's range backwards or empty, as `insert` would.
+pub fn IntervalTree.change_upper(
+  edit self,
+  handle: Handle<K>,
+  take upper: End<K>,
+  before: fn(K, K) -> Bool,
+) -> End<K>? fails InvalidRange {
+  avl.change_upper(edit @root, handle, upper, before)
+}
+
 // All the entries, sorted by lower end. Those that tie are in the order they were inserted.
 pub fn IntervalTree.entries(self) -> List<read Entry<K, V>> {
   // This goes item by item, since `stet test --coverage` misjudges `identical` on a list of

@@ -1,0 +1,123 @@
+// Changing when an entry ends, in worked examples.
+import intervaltree { End, Entry, IntervalTree, Range }
+import ../number_line { ascending }
+
+type Tree = IntervalTree<Int, Text>
+
+fn hours(start: Int, end: Int) -> Range<Int> { Range.half_open(start, end) }
+
+fn names(entries: [read Entry<Int, Text>]) -> List<Text> { entries.map(found => found.value) }
+
+fn ranges(tree: Tree) -> List<Range<Int>> { tree.entries().map(found => found.range) }
+
+test "a meeting runs over, and keeps its handle" {
+  var tree = Tree.new()
+  a = tree.insert(hours(9, 11), "A", ascending)
+  _ = tree.insert(hours(13, 14), "B", ascending)
+
+  expect tree.change_upper(a, :open(12), ascending) == End.open(11)
+  expect names(tree.covering(11, ascending)) == ["A"]
+  expect tree.covering(12, ascending).is_empty()
+  expect tree.free_stretches(hours(8, 15), 1, ascending)
+    == [hours(8, 9), hours(12, 13), hours(14, 15)]
+  expect tree.size == 2
+  expect tree.remove(a, ascending) == "A"
+}
+
+test "a stay with no end gets one, and loses it again" {
+  var tree = Tree.new()
+  a = tree.insert(Range { lower: :closed(9), upper: :unbounded }, "A", ascending)
+
+  expect tree.change_upper(a, :closed(17), ascending) is some(:unbounded)
+  expect names(tree.covering(17, ascending)) == ["A"]
+  expect tree.first_overlapping(Range { lower: :open(17), upper: :unbounded }, ascending) is none
+
+  expect tree.change_upper(a, :open(17), ascending) == End.closed(17)
+  expect tree.covering(17, ascending).is_empty()
+
+  expect tree.change_upper(a, :unbounded, ascending) == End.open(17)
+  expect names(tree.covering(1_000_000, ascending)) == ["A"]
+}
+
+test "a changed entry keeps its place among those that start with it" {
+  var tree = Tree.new()
+  handles = ["A", "B", "C"].map(name => tree.insert(hours(5, 7), name, ascending))
+  expect tree.change_upper(handles[1], :closed(6), ascending) == End.open(7)
+  expect tree.change_upper(handles[0], :open(9), ascending) == End.open(7)
+
+  changed: List<Range<Int>> = [hours(5, 9), Range.closed(5, 6), hours(5, 7)]
+  expect names(tree.entries()) == ["A", "B", "C"] and ranges(tree) == changed
+  expect names(tree.overlapping(Range.open(6, 7), ascending)) == ["A", "C"]
+
+  expect tree.change_upper(handles[2], :open(7), ascending) == End.open(7)
+  expect names(tree.entries()) == ["A", "B", "C"] and ranges(tree) == changed
+}
+
+test "a removed entry is reported as gone, whatever the new end" {
+  var tree = Tree.new()
+  a = tree.insert(hours(1, 3), "A", ascending)
+  expect tree.remove(a, ascending) == "A"
+  upper = each(End.closed(8), End.open(1), End.closed(0))
+  expect tree.change_upper(a, upper, ascending) is none
+
+  _ = tree.insert(hours(1, 3), "B", ascending)
+  expect tree.change_upper(a, upper, ascending) is none
+  expect names(tree.entries()) == ["B"] and ranges(tree) == [hours(1, 3)]
+}
+
+test "a change may cause a clash, and putting the old end back undoes it" {
+  var tree = Tree.new()
+  a = tree.insert(hours(9, 11), "A", ascending)
+  _ = tree.insert(hours(11, 13), "B", ascending)
+
+  previous = try tree.change_upper(a, :open(12), ascending)
+  expect names(tree.covering(11, ascending)) == ["A", "B"]
+  expect tree.free_stretches(hours(9, 13), 2, ascending) == [hours(9, 11), hours(12, 13)]
+
+  expect tree.change_upper(a, previous, ascending) == End.open(12)
+  expect names(tree.covering(11, ascending)) == ["B"]
+  expect tree.free_stretches(hours(9, 13), 2, ascending) == [hours(9, 13)]
+}
+
+test "an end that would leave the range backwards or empty is refused, and changes nothing" {
+  var tree = Tree.new()
+  closed = tree.insert(hours(9, 11), "closed", ascending)
+  open = tree.insert(Range.open(9, 11), "open", ascending)
+  earlier = copy tree
+
+  expect tree.change_upper(
+    each(closed, open),
+    each(End.closed(8), End.open(8)),
+    ascending,
+  ) fails :backwards
+  expect tree.change_upper(closed, :open(9), ascending) fails :empty
+  expect tree.change_upper(open, each(End.closed(9), End.open(9)), ascending) fails :empty
+  expect tree == earlier
+
+  // A single point isn't empty, and nor is the gap between neighboring integers.
+  expect tree.change_upper(closed, :closed(9), ascending) == End.open(11)
+  expect tree.change_upper(open, :open(10), ascending) == End.open(11)
+  expect ranges(tree) == [Range.closed(9, 9), Range.open(9, 10)]
+}
+
+unique type Ticket { name: Text }
+
+fn ignoring_case(a: Text, b: Text) -> Bool { a.lower_ascii() < b.lower_ascii() }
+
+test "a result's handle changes an entry whose value can't be copied" {
+  var tree = IntervalTree<Text, Ticket>.new()
+  a = tree.insert(Range.half_open("b", "F"), Ticket { name: "A" }, ignoring_case)
+  handle = tree.covering("c", ignoring_case)[0].handle()
+  expect tree.change_upper(handle, :closed("k"), ignoring_case) == End<Text>.open("F")
+
+  found = tree.covering("K", ignoring_case)
+  expect found.size == 1 and found[0].value.name == "A" and found[0].handle() == a
+}
+
+test "another spelling of the same end is stored as it's given" {
+  var tree = IntervalTree<Text, Int>.new()
+  handle = tree.insert(Range.half_open("b", "F"), 1, ignoring_case)
+  expect tree.change_upper(handle, :open("f"), ignoring_case) == End<Text>.open("F")
+  expect tree.entries()[0].range == Range<Text>.half_open("b", "f")
+  expect tree.change_upper(handle, :open("B"), ignoring_case) fails :empty
+}
