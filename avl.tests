@@ -48,6 +48,20 @@ test "the tree stays balanced as it shrinks" (seed: u32) {
   expect tree is none
 }
 
+test "every node keeps up as ends move later and earlier" (seed: u32) {
+  var rng = random.new(Int(seed)), tree: Tree<Int, Int> = none
+  for n in 0..60 {
+    insert(edit tree, Entry.new(Range.closed(n, n), n, n), ascending)
+  }
+
+  handles = entries_of(tree).map(entry => entry.handle())
+  for _ in 0..100 {
+    n = rng.below(handles.size)
+    expect change_upper(edit tree, handles[n], :closed(n + rng.below(100)), ascending) is not none
+    _ = checked_height(tree)
+  }
+}
+
 test "sorted, reversed and equal ranges fill every level" {
   step = each(1, -1, 0)
   var tree: Tree<Int, Int> = none

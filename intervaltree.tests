@@ -223,8 +223,8 @@ test "a tree of every small range answers as a list does" {
 // With so few endpoints, ranges often tie, meet, or are refused.
 type Endpoint = Int where 0 <= it <= 5
 
-// A removal's number picks one of the handles returned so far, whether or not it's still in use.
-type Step = insert(End<Endpoint>, End<Endpoint>) | remove(u8)
+// A step's number picks one of the handles returned so far, whether or not it's still in use.
+type Step = insert(End<Endpoint>, End<Endpoint>) | remove(u8) | change_upper(u8, End<Endpoint>)
 
 fn widened(end: End<Endpoint>) -> End<Int> {
   match end {
@@ -234,7 +234,7 @@ fn widened(end: End<Endpoint>) -> End<Int> {
   }
 }
 
-test "after any insertions and removals, it answers as a list does" (steps: List<Step>) {
+test "after any insertions, removals and changes, it answers as a list does" (steps: List<Step>) {
   var tree = IntervalTree<Int, Int>.new(), model = List<Row>(), handles = List<Handle<Int>>()
   for step in steps {
     match step {
@@ -253,6 +253,20 @@ test "after any insertions and removals, it answers as a list does" (steps: List
         expect tree.remove(handles[value], ascending) == expected
         model.retain(row => row.value != value)
       }
+      :change_upper(pick, upper) => if not handles.is_empty() {
+        value = Int(pick) % handles.size
+        if edit model.first_where(row => row.value == value) is some(row) {
+          range = Range { ..row.range, upper: widened(upper) }
+          if has_a_step(range) {
+            expect tree.change_upper(handles[value], range.upper, ascending) == row.range.upper
+            row.range = range
+          } else {
+            expect tree.change_upper(handles[value], range.upper, ascending) fails
+          }
+        } else {
+          expect tree.change_upper(handles[value], widened(upper), ascending) is none
+        }
+      }
     }
   }
 
@@ -270,4 +284,28 @@ test "removing an entry just inserted restores all earlier answers" {
   handle = tree.insert(each(ranges), -1, ascending)
   expect tree.remove(handle, ascending) == -1
   expect_same_answers(tree, model)
+}
+
+test "every query sees a changed end, and putting the old one back restores the tree" {
+  ranges = ranges_below(3).filter(has_a_step)
+  var tree = IntervalTree<Int, Int>.new(), model = List<Row>(), handles = List<Handle<Int>>()
+  for value, range in ranges {
+    handles.push(tree.insert(range, value, ascending))
+    model.push(Row { range, value })
+  }
+
+  earlier = copy tree
+  pick = each(0..ranges.size)
+  for upper in ends_below(4) {
+    model[pick].range.upper = upper
+    if has_a_step(model[pick].range) {
+      previous = try tree.change_upper(handles[pick], upper, ascending)
+      expect_same_answers(tree, model)
+      expect tree.change_upper(handles[pick], previous, ascending) == upper
+    } else {
+      expect tree.change_upper(handles[pick], upper, ascending) fails
+    }
+
+    expect tree == earlier
+  }
 }

@@ -81,6 +81,20 @@ fn expect_same_as_a_list<K: Owned + Copy>(
       row = model.remove(rng.below(model.size))
       expect tree.remove(handles[row.id], before)?.name == name_of(row)
       expect tree.remove(handles[row.id], before) is none
+      expect tree.change_upper(handles[row.id], query.upper, before) is none
+    }
+
+    if not model.is_empty() {
+      pick = rng.below(model.size)
+      edit row = model[pick]
+      if has_a_step(Range { ..row.range, upper: range.upper }) {
+        previous = tree.change_upper(handles[row.id], query.upper, before)
+        expect previous.map(upper => places_of(Range { ..query, upper }, spellings, before).upper)
+          == row.range.upper
+        row.range.upper = range.upper
+      } else {
+        expect tree.change_upper(handles[row.id], query.upper, before) fails
+      }
     }
 
     rows = model.sorted_by(row => first_step(row.range.lower))
