@@ -101,6 +101,11 @@ fn measure(shape: Shape) {
     true
   })
 
+  expect_fast(shape, "change_upper", scan, () => {
+    next = (next + 7919) % count
+    (tree.change_upper(handles[next], :unbounded, ascending) catch _ { none }) is not none
+  })
+
   expect_fast(shape, "remove", scan, () => {
     next = (next + 7919) % count
     tree.remove(handles[next], ascending) == next

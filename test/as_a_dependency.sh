@@ -35,12 +35,16 @@ fn main() {
     offers == 2
   }, (a, b) => counted(edit calls, a, b))
 
+  previous = tree.change_upper(handle, :open("e"), (a, b) => counted(edit calls, a, b)) else :unbounded
+  extended = tree.covering("d", (a, b) => counted(edit calls, a, b)).size
   seat = tree.remove(handle, (a, b) => counted(edit calls, a, b))?.seat else 0
   Console.print("{covering} {overlapping} {seat} {tree.entries().size}")
   Console.print("{clash} {free.size} {second == free.last()}")
+  Console.print("{previous is :closed("c")} {extended}")
 }
 END
 
 stet release
 test "$(out/main)" = "1 0 7 0
-7 2 true"
+7 2 true
+true 1"

@@ -1,6 +1,7 @@
-// Asks what's free among a million bookings. It fails if an answer is wrong, or if a query that
-// should stop early is slow. It goes by the clock, so it also sees work that compares no endpoints.
-import intervaltree { IntervalTree, Range }
+// Asks what's free among a million bookings, and changes when one ends. It fails if an answer is
+// wrong, or if a change or a query that should stop early is slow. It goes by the clock, so it also
+// sees work that compares no endpoints.
+import intervaltree { End, IntervalTree, Range }
 
 type Tree = IntervalTree<Int, Int>
 
@@ -43,6 +44,14 @@ fn with_gaps() {
   expect_within(10s, 1, "a million stretches", () => {
     stretches = tree.free_stretches(onward(0), 1, ascending)
     stretches.size == count and stretches.last() == onward(9_999_999)
+  })
+
+  first = tree.entries()[0].handle()
+  expect_within(1s, repeats, "an end changed and put back, with a query after each", () => {
+    tree.change_upper(first, :unbounded, ascending) == End.open(9)
+      and tree.covering(9_999_999, ascending).map(found => found.value) == [0]
+      and tree.change_upper(first, :open(9), ascending) is some(:unbounded)
+      and tree.covering(9_999_999, ascending).is_empty()
   })
 }
 

@@ -1,6 +1,6 @@
 // Counts the calls of the ordering, which is a measure of time that's the same on every machine.
 // An unbounded end costs no call, so test/against_a_scan.stet times those by the clock.
-import intervaltree { Handle, IntervalTree, Range }
+import intervaltree { End, Handle, IntervalTree, Range }
 import random
 
 const size = 4096
@@ -59,6 +59,18 @@ fn remove_cheaply(edit tree: IntervalTree<Int, Int>, handle: Handle<Int>) {
   var calls = 0
   expect tree.remove(handle, (a, b) => counted(edit calls, a, b)) == 0
   expect calls <= 10 * levels
+}
+
+// A level takes two calls to descend and two to repair, and one call checks the range.
+fn change_cheaply(
+  edit tree: IntervalTree<Int, Int>,
+  handle: Handle<Int>,
+  upper: End<Int>,
+) -> End<Int> {
+  var calls = 0
+  previous = tree.change_upper(handle, upper, (a, b) => counted(edit calls, a, b))
+  expect calls <= 1 + 4 * levels
+  previous else panic("the entry is gone")
 }
 
 // A level takes three calls, and a subtree that's skipped beside it takes one.
@@ -143,5 +155,15 @@ test "long ranges that have been removed don't slow queries down" {
   }
 
   for handle in long { remove_cheaply(edit tree, handle) }
+  expect_cheap_queries(tree)
+}
+
+test "a change is logarithmic, and a long end that's been put back doesn't slow queries down" {
+  shape = each(Shape.all)
+  var tree = IntervalTree<Int, Int>.new(), handles = List<Handle<Int>>()
+  for n in 0..size { handles.push(insert_cheaply(edit tree, nth_range(shape, n))) }
+
+  uppers = handles.map(handle => change_cheaply(edit tree, handle, :closed(3 * size)))
+  for n, handle in handles { _ = change_cheaply(edit tree, handle, uppers[n]) }
   expect_cheap_queries(tree)
 }
