@@ -6,7 +6,9 @@ import ./ends {
   End, InvalidRange, Range, comparisons, ends_before, ends_earlier, is_nonempty, is_ordering,
   reaches, starts_before, starts_earlier,
 }
-import ./entry { Entry, Handle, is_in_order, with_entry, without_serial }
+import ./entry {
+  Entry, Handle, differ_only_in_upper, is_in_order, with_entry, with_upper, without_serial,
+}
 
 // By `is_shallow`, a taller tree would have more entries than a Size can count.
 const max_height = 112
@@ -138,7 +140,33 @@ internal fn change_upper<K: Owned + Copy, V: Owned>(
   take upper: End<K>,
   before: fn(K, K) -> Bool,
 ) -> End<K>? fails InvalidRange {
+  proved require is_balanced(tree), height(tree) <= max_height
+  claim if fails or result is none { identical(tree, old tree) }
+  claim is_balanced(tree) and height(tree) == height(old tree)
+  claim differ_only_in_upper(listed(old tree), listed(tree), handle.serial)
+  claim comparisons() <= 1 + 4 * height(old tree)
+  claim if is_ordering(before) and is_up_to_date(old tree, before) { is_up_to_date(tree, before) }
+
+  spec was_in_order = is_ordering(before) and is_in_order(listed(old tree), before)
+  spec named = handle.named_in(listed(old tree), before)
+  claim if was_in_order and named.is_empty() { succeeds and result is none }
+  claim if was_in_order and not named.is_empty() {
+    named.size == 1
+      and succeeds == is_nonempty(named[0].range.lower, old upper, before)
+      and (fails :backwards) == named[0].ending_at(old upper).range.is_backwards(before)
+      and if succeeds { identical(result, some(named[0].range.upper)) }
+  }
+
+  claim if was_in_order and succeeds {
+    identical(listed(tree), with_upper(listed(old tree), handle, old upper, before))
+  }
+
   edit node = tree else return none
+  proof if was_in_order {
+    is_on_one_side(node.value, handle, before)
+    changes_on_one_side(node.value, handle, upper, before)
+  }
+
   previous = match handle.side_of(node.entry, before) {
     :left => try change_upper(edit node.left, handle, upper, before)
     :right => try change_upper(edit node.right, handle, upper, before)

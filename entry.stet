@@ -58,6 +58,10 @@ pub spec fn Entry.of(range: Range<K>, value: V, serial: Int) -> Entry<K, V> {
   Entry { range, value, serial }
 }
 
+pub spec fn Entry.ending_at(self, upper: End<K>) -> Entry<K, V> {
+  Entry { range: Range { lower: @range.lower, upper }, value: @value, serial: @serial }
+}
+
 pub spec fn Handle.names<K: Owned, V: Owned>(
   self,
   entry: Entry<K, V>,
@@ -117,6 +121,30 @@ pub spec fn Handle.others_in<K: Owned, V: Owned>(
   before: fn(K, K) -> Bool,
 ) -> [Entry<K, V>] {
   entries.filter(entry => not @names(entry, before))
+}
+
+// The same entries in the same order, but with this upper end on the one that the handle names.
+pub spec fn with_upper<K: Owned, V: Owned>(
+  entries: [Entry<K, V>],
+  handle: Handle<K>,
+  upper: End<K>,
+  before: fn(K, K) -> Bool,
+) -> [Entry<K, V>] {
+  entries.map(entry => if handle.names(entry, before) { entry.ending_at(upper) } else { entry })
+}
+
+// The same entries in the same order, but for the upper end of any with this serial. Unlike
+// `with_upper`, this doesn't rely on the ordering.
+pub spec fn differ_only_in_upper<K: Owned, V: Owned>(
+  earlier: [Entry<K, V>],
+  later: [Entry<K, V>],
+  serial: Int,
+) -> Bool {
+  later.size == earlier.size and every at in 0..earlier.size {
+    identical(later[at], earlier[at])
+      or (earlier[at].serial == serial
+        and identical(later[at], earlier[at].ending_at(later[at].range.upper)))
+  }
 }
 
 // How many of the entries cover a place.

@@ -9,7 +9,9 @@ must only panic explicitly
 
 import ./avl
 import ./ends { are_apart, comparisons, is_nonempty, is_ordering }
-import ./entry { count_at, is_in_order, with_entry, without_serial }
+import ./entry {
+  count_at, differ_only_in_upper, is_in_order, with_entry, with_upper, without_serial,
+}
 import ./sweep { Sweep }
 
 pub type End<K> = ends.End<K>
@@ -129,6 +131,28 @@ pub fn IntervalTree.change_upper(
   take upper: End<K>,
   before: fn(K, K) -> Bool,
 ) -> End<K>? fails InvalidRange {
+  spec earlier = (old self).contents()
+  spec named = handle.named_in(earlier, before)
+  claim comparisons() <= 1 + 4 * (old self).depth()
+  claim if fails or result is none { identical(self, old self) }
+
+  // Whatever the ordering, all that can change is the upper end of the entry with this serial.
+  claim differ_only_in_upper(earlier, @contents(), handle.serial) and @size == old @size
+
+  claim if (old self).is_valid(before) { @is_valid(before) }
+  claim if (old self).is_valid(before) and named.is_empty() { succeeds and result is none }
+  claim if (old self).is_valid(before) and not named.is_empty() {
+    named.size == 1
+      and succeeds == is_nonempty(named[0].range.lower, old upper, before)
+      and (fails :backwards) == named[0].ending_at(old upper).range.is_backwards(before)
+      and if succeeds { identical(result, some(named[0].range.upper)) }
+  }
+
+  claim if (old self).is_valid(before) and succeeds {
+    identical(@contents(), with_upper(earlier, handle, old upper, before))
+  }
+
+  proof avl.is_shallow(@root)
   avl.change_upper(edit @root, handle, upper, before)
 }
 

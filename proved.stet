@@ -10,6 +10,7 @@ pub type Change = insert(Range<Int>, Int) | remove(Handle<Int>)
 pub type Call<K: Owned, V: Owned> =
   | insert(Range<K>, V)
   | remove(Handle<K>)
+  | change_upper(Handle<K>, End<K>)
   | entries
   | covering(K)
   | overlapping(Range<K>)
@@ -37,6 +38,9 @@ fn make_calls<K: Owned + Copy, V: Owned>(
     match take call {
       :insert(range, value) => _ = tree.insert(range, value, before) catch _ { continue }
       :remove(handle) => _ = tree.remove(handle, before)
+      :change_upper(handle, upper) => _ = tree.change_upper(handle, upper, before) catch _ {
+        continue
+      }
       :entries => _ = tree.entries().map(found => found.handle())
       :covering(point) => _ = tree.covering(point, before)
       :overlapping(range) => _ = tree.overlapping(range, before) catch _ { continue }

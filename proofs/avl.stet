@@ -267,6 +267,50 @@ proof fn is_absent<K: Owned, V: Owned>(
   claim identical(handle.others_in(entries, before), entries)
 }
 
+// Why a change only has to look on one side of each node.
+proof fn changes_on_one_side<K: Owned + Copy, V: Owned>(
+  node: Node<K, V>,
+  handle: Handle<K>,
+  upper: End<K>,
+  before: fn(K, K) -> Bool,
+) {
+  spec left = listed(node.left)
+  spec right = listed(node.right)
+  spec all = left + [node.entry] + right
+  spec changed = with_upper(all, handle, upper, before)
+  spec is_left = handle.precedes(node.entry, before)
+  spec is_here = handle.names(node.entry, before)
+  spec is_right = not is_left and not is_here
+
+  require is_ordering(before), is_in_order(all, before)
+
+  claim if is_left {
+    identical(changed, with_upper(left, handle, upper, before) + [node.entry] + right)
+  }
+
+  claim if is_here {
+    identical(changed, left + [node.entry.ending_at(upper)] + right)
+  }
+
+  claim if is_right {
+    identical(changed, left + [node.entry] + with_upper(right, handle, upper, before))
+  }
+
+  splits_in_order(node, before)
+  if not is_left { is_unchanged(left, handle, upper, before) }
+  if not is_right { is_unchanged(right, handle, upper, before) }
+}
+
+proof fn is_unchanged<K: Owned, V: Owned>(
+  entries: [Entry<K, V>],
+  handle: Handle<K>,
+  upper: End<K>,
+  before: fn(K, K) -> Bool,
+) {
+  require every entry in entries { not handle.names(entry, before) }
+  claim identical(with_upper(entries, handle, upper, before), entries)
+}
+
 // Every two levels at least double the number of entries.
 internal proof fn is_shallow<K: Owned + Copy, V: Owned>(tree: Tree<K, V>) {
   require is_balanced(tree)
