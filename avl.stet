@@ -7,7 +7,8 @@ import ./ends {
   reaches, starts_before, starts_earlier,
 }
 import ./entry {
-  Entry, Handle, differ_only_in_upper, is_in_order, with_entry, with_upper, without_serial,
+  Entry, Handle, are_nonempty, differ_only_in_upper, is_in_order, with_entry, with_upper,
+  without_serial,
 }
 
 // By `is_shallow`, a taller tree would have more entries than a Size can count.

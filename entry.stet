@@ -1,5 +1,5 @@
 // What a tree stores, and the order that it keeps it in.
-import ./ends { End, InvalidRange, Range, is_ordering, starts_before, starts_earlier }
+import ./ends { End, InvalidRange, Range, is_nonempty, is_ordering, starts_before, starts_earlier }
 
 // A value and the range that it's stored under.
 pub type Entry<K: Owned, V: Owned> {
@@ -94,6 +94,16 @@ pub spec fn is_in_order<K: Owned, V: Owned>(
   every j in 0..entries.size {
     every i in 0..j { entries[i].precedes(entries[j], before) }
   }
+}
+
+// No entry's range is backwards or empty.
+pub spec fn are_nonempty<K: Owned, V: Owned>(
+  entries: [Entry<K, V>],
+  before: fn(K, K) -> Bool,
+) -> Bool {
+  opaque
+
+  every entry in entries { is_nonempty(entry.range.lower, entry.range.upper, before) }
 }
 
 // The entries, with one more after all those that don't start later than it.

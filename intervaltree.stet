@@ -10,7 +10,7 @@ must only panic explicitly
 import ./avl
 import ./ends { are_apart, comparisons, is_nonempty, is_ordering }
 import ./entry {
-  count_at, differ_only_in_upper, is_in_order, with_entry, with_upper, without_serial,
+  are_nonempty, count_at, differ_only_in_upper, is_in_order, with_entry, with_upper, without_serial,
 }
 import ./sweep { Sweep }
 
@@ -82,6 +82,7 @@ pub fn IntervalTree.insert(
     // The new entry is the youngest, so the order holds with it after any that it ties with.
     avl.insertion_keeps_order(@contents(), added, before)
     avl.removal_undoes_insertion(@contents(), added, handle, before)
+    avl.insertion_keeps_nonempty(@contents(), added, before)
   }
 
   proof avl.is_shallow(@root)
@@ -115,6 +116,10 @@ pub fn IntervalTree.remove(edit self, handle: Handle<K>, before: fn(K, K) -> Boo
   }
 
   if @size == 0 { return none }
+  proof if @is_valid(before) {
+    avl.removal_keeps_the_rest_valid(@contents(), handle, before)
+  }
+
   proof avl.is_shallow(@root)
   removed = try avl.remove(edit @root, handle, before)
   @size -= 1
@@ -364,7 +369,10 @@ pub spec fn IntervalTree.has_issued(self, handle: Handle<K>) -> Bool {
 
 // True of a new tree under any ordering, and kept by every call that's given that ordering.
 pub spec fn IntervalTree.is_valid(self, before: fn(K, K) -> Bool) -> Bool {
-  is_ordering(before) and avl.is_up_to_date(@root, before) and is_in_order(@contents(), before)
+  is_ordering(before)
+    and avl.is_up_to_date(@root, before)
+    and is_in_order(@contents(), before)
+    and are_nonempty(@contents(), before)
 }
 
 // The number of nodes in the longest descent.

@@ -5,7 +5,10 @@ import ./intervaltree { Entry, Handle, IntervalTree, InvalidRange }
 
 fn ascending(a: Int, b: Int) -> Bool { a < b }
 
-pub type Change = insert(Range<Int>, Int) | remove(Handle<Int>)
+pub type Change =
+  | insert(Range<Int>, Int)
+  | remove(Handle<Int>)
+  | change_upper(Handle<Int>, End<Int>)
 
 pub type Call<K: Owned, V: Owned> =
   | insert(Range<K>, V)
@@ -114,6 +117,22 @@ pub fn insert_then_remove(
   tree.remove(handle, before)
 }
 
+// A change can always be undone: the end that it reports is never refused, and putting it back
+// restores the contents. The result says whether the undoing, if any was needed, went through.
+pub fn change_then_undo(
+  edit tree: IntervalTree<Int, Int>,
+  handle: Handle<Int>,
+  upper: End<Int>,
+  before: fn(Int, Int) -> Bool,
+) -> Bool {
+  claim if (old tree).is_valid(before) {
+    result and tree.is_valid(before) and identical(tree.contents(), (old tree).contents())
+  }
+
+  previous = (tree.change_upper(handle, upper, before) catch _ { none }) else return true
+  (tree.change_upper(handle, previous, before) catch _ { none }) == upper
+}
+
 // A booking that was canceled once can't cancel another. Whatever happens in between, the second
 // removal finds nothing.
 pub fn remove_twice(
@@ -135,6 +154,9 @@ pub fn remove_twice(
     match change {
       :insert(range, value) => _ = tree.insert(range, value, before) catch _ { continue }
       :remove(other) => _ = tree.remove(other, before)
+      :change_upper(other, upper) => _ = tree.change_upper(other, upper, before) catch _ {
+        continue
+      }
     }
   }
 
@@ -142,7 +164,8 @@ pub fn remove_twice(
 }
 
 // An entry stays until it's removed, and its handle still finds it, however many others come and
-// go. Every other handle from this tree has another serial, by `insert`'s claim on `has_issued`.
+// go, and however its end or theirs is changed. Every other handle from this tree has another
+// serial, by `insert`'s claim on `has_issued`.
 pub fn insert_and_remove_later(
   edit tree: IntervalTree<Int, Int>,
   range: Range<Int>,
@@ -152,11 +175,11 @@ pub fn insert_and_remove_later(
 ) -> Int? {
   claim if (old tree).is_valid(before) and succeeds { result == value }
 
-  spec added = Entry.of(range, value, tree.insertions())
   handle = tree.insert(range, value, before)
   for change in changes {
     invariant if (old tree).is_valid(before) {
-      tree.is_valid(before) and tree.contents().has(added)
+      tree.is_valid(before)
+        and any stored in tree.contents() { handle.names(stored, before) and stored.value == value }
     }
 
     match change {
@@ -164,6 +187,9 @@ pub fn insert_and_remove_later(
         continue
       }
       :remove(other) => if other.serial != handle.serial { _ = tree.remove(other, before) }
+      :change_upper(other, upper) => _ = tree.change_upper(other, upper, before) catch _ {
+        continue
+      }
     }
   }
 
@@ -307,6 +333,23 @@ pub fn query_half_open(tree: IntervalTree<Int, Int>, start: Int, end: Int) {
   }
 
   _ = tree.overlapping(Range.half_open(start, end), ascending)
+}
+
+// A booking whose end has moved is found at just its new hours. This doesn't name `with_upper` or
+// `ending_at`, so it would catch a slip in those.
+pub fn is_found_after_a_change(
+  edit tree: IntervalTree<Int, Int>,
+  start: Int,
+  end: Int,
+  new_end: Int,
+  point: Int,
+) -> Bool {
+  claim if (old tree).is_valid(ascending) { succeeds == (start < end and start < new_end) }
+  claim if (old tree).is_valid(ascending) and succeeds { result == (start <= point < new_end) }
+
+  handle = tree.insert(Range.half_open(start, end), 0, ascending)
+  _ = tree.change_upper(handle, :open(new_end), ascending)
+  tree.covering(point, ascending).any(found => found.handle() == handle)
 }
 
 // No clash is made up: half-open bookings overlap only if both start before either ends.

@@ -94,6 +94,25 @@ internal proof fn insertion_keeps_order<K: Owned + Copy, V: Owned>(
   prove is_in_order(earlier, before)
 }
 
+internal proof fn insertion_keeps_nonempty<K: Owned + Copy, V: Owned>(
+  entries: [Entry<K, V>],
+  added: Entry<K, V>,
+  before: fn(K, K) -> Bool,
+) {
+  require are_nonempty(entries, before), is_nonempty(added.range.lower, added.range.upper, before)
+  claim are_nonempty(with_entry(entries, added, before), before)
+}
+
+internal proof fn removal_keeps_the_rest_valid<K: Owned + Copy, V: Owned>(
+  entries: [Entry<K, V>],
+  handle: Handle<K>,
+  before: fn(K, K) -> Bool,
+) {
+  require is_in_order(entries, before), are_nonempty(entries, before)
+  claim is_in_order(handle.others_in(entries, before), before)
+  claim are_nonempty(handle.others_in(entries, before), before)
+}
+
 // Lower ends are ordered as endpoints are. With floats, the prover needs this spelled out.
 proof fn starts_are_ordered<K>(a: End<K>, b: End<K>, c: End<K>, before: fn(K, K) -> Bool) {
   require is_ordering(before)
