@@ -314,20 +314,6 @@ proof fn changes_on_one_side<K: Owned + Copy, V: Owned>(
   claim if is_right {
     identical(changed, left + [node.entry] + with_upper(right, handle, upper, before))
   }
-
-  splits_in_order(node, before)
-  if not is_left { is_unchanged(left, handle, upper, before) }
-  if not is_right { is_unchanged(right, handle, upper, before) }
-}
-
-proof fn is_unchanged<K: Owned, V: Owned>(
-  entries: [Entry<K, V>],
-  handle: Handle<K>,
-  upper: End<K>,
-  before: fn(K, K) -> Bool,
-) {
-  require every entry in entries { not handle.names(entry, before) }
-  claim identical(with_upper(entries, handle, upper, before), entries)
 }
 
 // Every two levels at least double the number of entries.
