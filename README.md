@@ -71,6 +71,7 @@ The tree counts bookings, and doesn't say which court each one gets.
 |-|-|-|
 | `insert(range, value, before)` | Stores a value, and returns its handle. | log n |
 | `remove(handle, before)` | Takes the entry out and returns its value, or none if it's already gone. | log n |
+| `change_upper(handle, upper, before)` | Changes the entry's upper end and returns the old one, or none if the entry is gone. | log n |
 | `covering(point, before)` | Lists the entries that include a point. | (k + 1) log n |
 | `overlapping(range, before)` | Lists the entries that overlap a range. | (k + 1) log n |
 | `first_overlapping(window, before)` | Returns the first clash: the first entry that `overlapping` would list, or none. | log n |
@@ -87,6 +88,11 @@ The tree counts bookings, and doesn't say which court each one gets.
   capacity. The tree doesn't change, but the value that `insert` was given is dropped, even if it
   can't be copied. `first_overlapping` refuses exactly the same ranges, so asking it first protects
   the value.
+- **Changing an end.** The new end may be earlier or later, and open, closed or unbounded. The entry
+  keeps its value, its handle and its place among the answers, and may come to overlap others. To
+  undo the change, pass the end that it returned. An end that would leave the range backwards or
+  empty is refused as above, so cutting [9, 11) to `:open(9)` fails with `:empty`, and doesn't
+  remove the entry. If the entry is gone, the result is none whatever the end.
 - **Free stretches** come in order, and each is as long as it can be, even if the count changes
   inside it. A stretch is open beside an entry's closed end, closed beside an open one, and has the
   window's end at the window's edge. It may be a single point, or a range such as
@@ -97,21 +103,21 @@ The tree counts bookings, and doesn't say which court each one gets.
   call on a tree. It has to be a strict weak order, which `<=` isn't, and nor is `<` once a float is
   NaN. The tree doesn't check that, and gives wrong answers without it. Two endpoints are at the same
   place if neither comes before the other.
-- **Floats.** One NaN endpoint can make queries miss other entries, and `remove` return none for one
-  that's still stored. So declare `type Number = F64 where not it.is_nan()` for your endpoints, and
-  make them with `Number.of(x)`, which is none for a NaN. Or give NaN a place in the ordering, as
-  `a < b or (b.is_nan() and not a.is_nan())` is proved to do.
+- **Floats.** One NaN endpoint can make queries miss other entries, and `remove` or `change_upper`
+  return none for one that's still stored. So declare `type Number = F64 where not it.is_nan()` for
+  your endpoints, and make them with `Number.of(x)`, which is none for a NaN. Or give NaN a place in
+  the ordering, as `a < b or (b.is_nan() and not a.is_nan())` is proved to do.
 - **Entries** are sorted by lower end: unbounded first, and closed before open at the same place.
   Ties are in the order they were inserted. Each result has a `range`, a `value` and a `handle()`.
-  They're borrowed from the tree, so to remove what you found, first collect the handles, as in
-  `room.covering(12, earlier).map(entry => entry.handle())`.
+  They're borrowed from the tree, so to remove or change what you found, first collect the handles,
+  as in `room.covering(12, earlier).map(entry => entry.handle())`.
 - **Handles** tell apart entries with the same range. Use one only with the tree that it came from,
-  since it may remove some other entry from another. A copy of a tree accepts the handles from
-  before it was made, but is another tree for any that came later. So if you undo changes by going
-  back to a copy, throw away the handles that you've had since.
-- **Long endpoints.** An insertion or a removal copies an upper endpoint on each level of the tree,
-  so one of 100 KB slows the calls on all the other entries. If yours can be that long, make them
-  `Frozen<Text>` or the like, which is shared and not copied.
+  since it may remove or change some other entry in another. A copy of a tree accepts the handles
+  from before it was made, but is another tree for any that came later. So if you undo changes by
+  going back to a copy, throw away the handles that you've had since.
+- **Long endpoints.** An insertion, a removal or a change copies an upper endpoint on each level of
+  the tree, so one of 100 KB slows the calls on all the other entries. If yours can be that long,
+  make them `Frozen<Text>` or the like, which is shared and not copied.
 
 It's an AVL tree in which each node records the last upper end below it. A million entries with Int
 endpoints take about 100 MB, and a call in random order takes 1 to 2 microseconds.
@@ -133,8 +139,12 @@ Under every strict weak order, which `<` is proved to be for Int, Text and `Numb
   which names no other entry.
 - A removal takes out the handle's entry and no other, and returns its value. If there's no such
   entry, it changes nothing.
+- A change gives the handle's entry the new upper end, and returns the old one. All else stays as it
+  was, including the order of the entries, and every query goes by the new range. If there's no such
+  entry, it returns none and changes nothing.
 - Every call that takes a range or a window refuses it exactly when it's backwards or empty, and
-  says which. A refusal changes nothing.
+  says which. So does a change, for the range that its entry would have. A refusal changes nothing,
+  and no stored range is ever backwards or empty.
 - With k results, `covering` and `overlapping` compare two ends at most 2 + 4d(k + 1) times, where d
   is the tree's depth, and `first_overlapping` does at most 2 + 4d times. That counts unbounded ends
   too, and holds however wide the query is.
@@ -142,28 +152,34 @@ Under every strict weak order, which `<` is proved to be for Int, Text and `Numb
 Even under a wrong ordering:
 - No call panics or runs forever, in any series of up to 2^48 calls, unless it runs out of stack or
   memory.
-- An insertion keeps all the earlier entries, and a removal takes out none but its handle's.
-- The depth d is at most 2 log2(n + 1). An insertion compares two ends at most 1 + 9d times, and a
-  removal at most 10d times.
+- An insertion keeps all the earlier entries, and a removal takes out none but its handle's. A
+  change alters nothing but the upper end of its handle's entry.
+- The depth d is at most 2 log2(n + 1). An insertion compares two ends at most 1 + 9d times, a
+  removal at most 10d times, and a change at most 1 + 4d times.
 - A query that's refused only compares its own two ends.
 
 For Int endpoints and values only, under every strict weak order:
-- A removed entry's handle never finds anything again, whatever is inserted or removed later.
-- Until then it finds its entry, however many others come and go.
+- A removed entry's handle never finds anything again, whatever is inserted, removed or changed
+  later.
+- Until then it finds its entry, however many others come and go, and however its end or theirs is
+  changed.
 - The `handle()` of a result of `overlapping` removes that result, and leaves all the other entries.
 - Removing an entry just inserted restores the earlier contents, and so all earlier answers.
+- Putting back the end that a change returned is never refused, and restores the earlier contents,
+  and so all earlier answers.
 - Any of the `free_stretches` can be inserted as it is, and no place in it is then covered by more
   entries than the capacity.
 - Two ranges that include the same point always count as overlapping.
 
 Under `<` on Ints, `Range.closed`, `Range.open` and `Range.half_open` include just the points that
-they're named for.
+they're named for, and a half-open booking whose end has moved is found at just its new hours.
 
 ## What's only tested
 - That the times in the table follow from the counts above, which leave out all other work. Tests
   count the calls of `before` for eleven patterns of ranges, test/against_a_scan.stet times calls
   with unbounded ends and wide queries that find little, test/long_endpoint.stet times calls beside
-  a long `Frozen<Text>`, and test/million.stet runs a million entries.
+  a long `Frozen<Text>`, and test/million.stet runs a million entries. test/million_free.stet times
+  changes among as many.
 - The times of `free_stretches` and `first_free_stretch`, and so that the second stops early. Tests
   count the calls of `before` for the same patterns, and test/million_free.stet times both, and
   `first_overlapping`, among a million entries.
@@ -171,14 +187,14 @@ they're named for.
 - The time of `entries()`, which test/against_a_scan.stet compares with a query for everything.
 - Plain `<` on F64 endpoints that just happen not to be NaN.
 
-The tests also compare queries with a plain list, after generated insertions and removals, for Int,
-Text and float endpoints, and test/readme.sh runs the examples above. Other endpoint types are
-neither proved nor tested here. To rely on one, write a claim on your own function that calls the
-package.
+The tests also compare queries with a plain list, after generated insertions, removals and changes,
+for Int, Text and float endpoints, and test/readme.sh runs the examples above. Other endpoint types
+are neither proved nor tested here. To rely on one, write a claim on your own function that calls
+the package.
 
 ## What's checked at run time
-The package has no call of `panic`, but `stet add` reports 8 guards. Three are on counters: the
-size, the number of insertions and a node's height. Those are proved not to fail in 2^48 calls. Five
+The package has no call of `panic`, but `stet add` reports 9 guards. Three are on counters: the
+size, the number of insertions and a node's height. Those are proved not to fail in 2^48 calls. Six
 check the stack in a recursion, which only goes one call deeper for each level of the tree.
 
 It also reports 4 loops that may not terminate, which are behind the first clash and the free
