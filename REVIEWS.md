@@ -1,0 +1,36 @@
+# Reviews
+
+## 2027-01-06, after `change_upper` was added
+**No bug was found.** All of this ran in a separate program that added the package.
+
+- Every call was compared with a new, plain model, over 30,000 random steps for each of 17 pairs of
+  types. The endpoints included u8, u64, i128, Bool, Char, F32, Moment, tuples, lists, variants,
+  optionals and `Frozen<Text>`. The steps had many ties, stale handles, refused ranges and changes,
+  the least and greatest capacities, and going back to a copy of the tree. The program's release
+  passed too.
+- A million entries in each of six shapes, such as all the same, all unbounded and nested. An
+  insertion, a change or a removal took about 2 microseconds or less, and listing the free stretches
+  took under 0.2 s at four capacities from 1 to the greatest Int.
+- Values of 256 KB inline and 5 MB on the heap, a tree inside a tree, a `suits` that queries the same
+  tree, and removing results while looping over them, which either works or doesn't compile.
+- `stet prove` says "Not proved, since this program doesn't build their code" of five invariants in
+  the stretch queries. One that was made false in a scratch copy did stop the proof. So did a
+  `covering` that finds nothing, though `--list-claims` calls its claims weak.
+
+### For the owner to decide
+README.md warns of the first three, and the ticket "Find what is free" settled them. But that was
+before `change_upper`, which gives the first two a new way to happen.
+
+1. **A handle from another tree changes someone else's entry.** Insert Ann under [9, 11) in one new
+   tree, and Bo under [9, 17) in another. In Bo's tree, Ann's handle cuts Bo to an open 10, and then
+   removes him. The same happens in one tree after going back to a copy, with a handle from since the
+   copy was made. Should handles be checked?
+2. **A change to NaN hides other entries.** With F64 and plain `<`, insert [5, 6], [7, 8] and
+   [9, 10], and change the second's upper end to a closed NaN. That's accepted, and `overlapping` of
+   (9, 10) then finds nothing. Is a warning still enough?
+3. **One long endpoint slows every insertion.** 20,000 of them take 14 ms, or 1.8 s beside one Text
+   upper end of 1 MB. Queries aren't slowed.
+4. **A handle whose lower end is NaN isn't `==` to its entry's `handle()`,** even under the ordering
+   that README.md suggests for giving NaN a place. Should `==` on handles ignore the endpoint?
+5. **`Str` endpoints don't compile,** though README.md's first lines allow "any type that you can
+   order and copy". Like values, endpoints have to borrow nothing. Is that meant?
