@@ -123,56 +123,60 @@ It's an AVL tree in which each node records the last upper end below it. A milli
 endpoints take about 100 MB, and a call in random order takes 1 to 2 microseconds.
 
 ## What's proved
-The proofs are for Int endpoints with Int values, Text endpoints with a value that can't be copied,
-and F64 or `Number` endpoints with Text values. They hold after any series of calls, and assume that
-`before` and `suits` return and have no side effects.
+The rules below hold after any series of calls, within these limits:
+- **Types.** They're proved for Int endpoints with Int values, Text endpoints with one type of value
+  that can't be copied, and F64 or `Number` endpoints with Text values. Other pairs run the same
+  code, but aren't fully proved. That includes the examples' Int endpoints with Text values.
+- **Handles.** The rules about a handle's entry are for handles that this tree gave out. One from
+  another tree may remove or change the wrong entry. So may one whose insertion you've undone by
+  going back to a copy of the tree.
+- **Your functions.** `before` and `suits` have to return, and have no side effects.
 
-Under every strict weak order, which `<` is proved to be for Int, Text and `Number`:
+If every call gets the same strict weak order, which `<` is proved to be for Int, Text and `Number`:
 - `covering` and `overlapping` return exactly the entries that checking each in turn would, sorted
   by lower end, with ties in the order they were inserted.
 - `first_overlapping` returns the first entry that `overlapping` would, or none if there's none.
-- `free_stretches` covers exactly the places in the window that fewer entries than the capacity
-  cover, counting the gaps between points as places too. The stretches are in order, none is empty,
-  and no two overlap or could be joined.
+- `free_stretches` returns exactly the parts of the window that fewer entries than the capacity
+  cover, even a gap such as `Range.open(1, 2)`. The stretches are in order, none is empty, and no
+  two overlap or could be joined.
 - `first_free_stretch` returns the first of those that `suits` accepts, or none if it accepts none.
 - An insertion adds one entry, with the given range and value. It returns that entry's `handle()`,
   which names no other entry.
 - A removal takes out the handle's entry and no other, and returns its value. If there's no such
   entry, it changes nothing.
-- A change gives the handle's entry the new upper end, and returns the old one. All else stays as it
-  was, including the order of the entries, and every query goes by the new range. If there's no such
-  entry, it returns none and changes nothing.
-- Every call that takes a range or a window refuses it exactly when it's backwards or empty, and
-  says which. So does a change, for the range that its entry would have. A refusal changes nothing,
+- `change_upper` gives the handle's entry the new upper end, and returns the old one. All else stays
+  as it was, including the order of the entries, and every query goes by the new range. If there's
+  no such entry, it returns none and changes nothing.
+- A range or a window is refused exactly when it's backwards or empty, and the failure says which.
+  So is a new upper end that would make its entry's range so. A refusal changes nothing in the tree,
   and no stored range is ever backwards or empty.
 - With k results, `covering` and `overlapping` compare two ends at most 2 + 4d(k + 1) times, where d
   is the tree's depth, and `first_overlapping` does at most 2 + 4d times. That counts unbounded ends
   too, and holds however wide the query is.
 
-Even under a wrong ordering:
+Under such an order, but for Int endpoints with Int values only:
+- A handle finds its entry until that's removed, however many others come and go, and whichever
+  ends are changed. After that, it never finds anything again.
+- The `handle()` of a result of `overlapping` removes that result, and leaves all the other entries.
+- Removing an entry just inserted restores all earlier answers.
+- Undoing a change just made, by passing the end that it returned, is never refused, and restores
+  all earlier answers.
+- Any stretch that `free_stretches` has just returned can be inserted as it is, and no place in it
+  is then covered by more entries than the capacity.
+- Two ranges that include the same point always count as overlapping.
+- With `<` as the order, `Range.closed`, `Range.open` and `Range.half_open` include just the points
+  that they're named for, and a half-open booking whose end has moved is found at just its new
+  hours.
+
+For all the proved types, even under a wrong ordering:
 - No call panics or runs forever, in any series of up to 2^48 calls, unless it runs out of stack or
   memory.
 - An insertion keeps all the earlier entries, and a removal takes out none but its handle's. A
-  change alters nothing but the upper end of its handle's entry.
-- The depth d is at most 2 log2(n + 1). An insertion compares two ends at most 1 + 9d times, a
-  removal at most 10d times, and a change at most 1 + 4d times.
-- A query that's refused only compares its own two ends.
-
-For Int endpoints and values only, under every strict weak order:
-- A removed entry's handle never finds anything again, whatever is inserted, removed or changed
-  later.
-- Until then it finds its entry, however many others come and go, and however its end or theirs is
-  changed.
-- The `handle()` of a result of `overlapping` removes that result, and leaves all the other entries.
-- Removing an entry just inserted restores the earlier contents, and so all earlier answers.
-- Putting back the end that a change returned is never refused, and restores the earlier contents,
-  and so all earlier answers.
-- Any of the `free_stretches` can be inserted as it is, and no place in it is then covered by more
-  entries than the capacity.
-- Two ranges that include the same point always count as overlapping.
-
-Under `<` on Ints, `Range.closed`, `Range.open` and `Range.half_open` include just the points that
-they're named for, and a half-open booking whose end has moved is found at just its new hours.
+  change alters nothing but the upper end of its handle's entry. But a handle may then fail to find
+  an entry that's still stored.
+- With n entries, the depth d is at most 2 log2(n + 1). An insertion compares two ends at most
+  1 + 9d times, a removal at most 10d times, and a change at most 1 + 4d times.
+- A query that's refused compares two ends at most once.
 
 ## What's only tested
 - That the times in the table follow from the counts above, which leave out all other work. Tests
