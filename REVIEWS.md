@@ -34,3 +34,35 @@ before `change_upper`, which gives the first two a new way to happen.
    that README.md suggests for giving NaN a place. Should `==` on handles ignore the endpoint?
 5. **`Str` endpoints don't compile,** though README.md's first lines allow "any type that you can
    order and copy". Like values, endpoints have to borrow nothing. Is that meant?
+
+## 2027-01-06, a second review of the same code
+**No bug was found.** This looked where the review above didn't, again from a separate program.
+
+- **Other targets.** Built for JavaScript and for Wasm, every call agreed with a new model written in
+  JavaScript, over 120,000 random steps each. Both also ran 500,000 entries.
+- **Dropping and memory.** Values with a `cleanup` were each dropped once, and only after a refusal, a
+  removal or the tree's end. Three million rounds of all the edits and searches, with long Texts and
+  refusals, peaked at 14 MB, as 10,000 rounds did.
+- **Several callers.** 200 tasks booked and canceled openings in one shared tree, and never went over
+  the capacity. Threads queried one tree in parallel. An ordering that panicked partway through an
+  insertion ended only its isolated task. A `suits` that edits the tree or the window doesn't compile.
+- **Known answers.** Twelve million shuffled entries, laid in three layers with planted holes, gave
+  the right stretches at capacities 2, 3 and 4, in under 1.5 s each.
+- **Sizes.** A 1 MB end on a window or an entry didn't slow `free_stretches`, and a 1 MB lower end
+  didn't slow other insertions. Inline endpoints of 64 KB worked, as did inline values of 256 KB in
+  tasks.
+- **Other uses.** A tree as a `const`, handles in a Set, none as a value, Decimal and Duration
+  endpoints, and a tree rebuilt from its entries' JSON all worked. A caller's own claims about u8
+  endpoints with Text values were proved, as README.md suggests.
+
+### For the owner to decide
+The five questions above are still open. These are new, and README.md warns only of the first.
+
+1. **With `<=` as the ordering, a stored entry is reported as gone.** Insert Ann under [9, 11).
+   `remove` and `change_upper` both return none, and she stays stored. The point 9 finds nothing, and
+   11 finds her. It's a slip of one character, and nothing fails. Is a warning enough?
+2. **A value whose type says `must finish` doesn't compile,** though README.md allows "values of any
+   type that borrows nothing". That seems right, since a refused insertion drops its value. Should
+   README.md name the exception?
+3. **Trees and handles can't be saved or sent as JSON,** though ranges can. So a service that gives
+   its clients a way to cancel needs its own ids, and a map from those to handles. Is that meant?
