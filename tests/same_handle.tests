@@ -1,0 +1,79 @@
+// Recognizing an entry by its handle, whatever its endpoints hold.
+import intervaltree { Entry, Handle, IntervalTree, Range }
+import ../number_line { ascending }
+
+const nan = 0.0 / 0.0
+
+// The ordering that README.md offers for giving NaN a place.
+fn nan_last(a: F64, b: F64) -> Bool { a < b or (b.is_nan() and not a.is_nan()) }
+
+fn by_integer(a: (Int, F64), b: (Int, F64)) -> Bool { a.0 < b.0 }
+
+fn names<K: Owned>(entries: [read Entry<K, Text>]) -> List<Text> {
+  entries.map(found => found.value)
+}
+
+test "each result under NaN is recognized as its own insertion's, and not the other's" {
+  var tree = IntervalTree<F64, Text>.new()
+  a = tree.insert(Range.closed(nan, nan), "A", nan_last)
+  b = tree.insert(Range.closed(nan, nan), "B", nan_last)
+
+  found = tree.covering(nan, nan_last)
+  expect names(found) == ["A", "B"]
+  expect found.map(result => result.handle() == a) == [true, false]
+  expect found.map(result => result.handle() == b) == [false, true]
+  expect a == copy a
+}
+
+test "a booking under NaN doesn't clash with itself" {
+  var tree = IntervalTree<F64, Text>.new()
+  a = tree.insert(Range.closed(nan, nan), "A", nan_last)
+  _ = tree.insert(Range.closed(nan, nan), "B", nan_last)
+  _ = tree.insert(Range.closed(1.0, nan), "C", nan_last)
+  _ = tree.insert(Range.closed(1.0, 2.0), "D", nan_last)
+
+  found = tree.overlapping(Range.closed(nan, nan), nan_last)
+  expect names(found.filter(result => not (result.handle() == a))) == ["C", "B"]
+}
+
+test "a handle is still recognized after its entry is changed, and after it's removed" {
+  var tree = IntervalTree<F64, Text>.new()
+  a = tree.insert(Range.closed(nan, nan), "A", nan_last)
+  b = tree.insert(Range.closed(nan, nan), "B", nan_last)
+  _ = tree.change_upper(a, :unbounded, nan_last)
+
+  first = tree.entries()[0]
+  expect first.value == "A" and first.range.upper is :unbounded
+  listed = first.handle()
+  expect listed == a
+  expect tree.remove(listed, nan_last) == "A"
+
+  c = tree.insert(Range.closed(nan, nan), "C", nan_last)
+  expect [a, b, c].map(other => a == other) == [true, false, false]
+  expect tree.remove(a, nan_last) is none
+  expect names(tree.entries()) == ["B", "C"]
+}
+
+test "a NaN that the ordering never looks at doesn't disguise a handle" {
+  var tree = IntervalTree<(Int, F64), Text>.new()
+  a = tree.insert(Range.half_open((9, nan), (11, 0.5)), "A", by_integer)
+
+  found = tree.covering((10, 0.0), by_integer)
+  expect names(found) == ["A"]
+  expect found[0].handle() == a
+}
+
+test "handles with integer endpoints are keys of a map or a set, and can be compared by ==" {
+  var tree = IntervalTree<Int, Text>.new()
+  a = tree.insert(Range.half_open(9, 11), "A", ascending)
+  b = tree.insert(Range.half_open(9, 11), "B", ascending)
+  var owners = Map<Handle<Int>, Text>()
+  owners[a] = "A"
+  owners[b] = "B"
+  expect owners.size == 2 and Set.of([a, b, a]).size == 2
+
+  found = tree.covering(10, ascending)
+  expect found.map(result => owners.get(result.handle()) else "nobody") == ["A", "B"]
+  expect found.map(result => result.handle() == a) == [true, false]
+  expect found.map(result => result.handle() == b) == [false, true]
+}
