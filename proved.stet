@@ -5,10 +5,10 @@ import ./intervaltree { Entry, Handle, IntervalTree, InvalidRange }
 
 fn ascending(a: Int, b: Int) -> Bool { a < b }
 
-pub type Change =
-  | insert(Range<Int>, Int)
-  | remove(Handle<Int>)
-  | change_upper(Handle<Int>, End<Int>)
+pub type Change<K: Owned> =
+  | insert(Range<K>, Int)
+  | remove(Handle<K>)
+  | change_upper(Handle<K>, End<K>)
 
 pub type Call<K: Owned, V: Owned> =
   | insert(Range<K>, V)
@@ -138,7 +138,7 @@ pub fn change_then_undo(
 pub fn remove_twice(
   edit tree: IntervalTree<Int, Int>,
   handle: Handle<Int>,
-  changes: [Change],
+  changes: [Change<Int>],
   before: fn(Int, Int) -> Bool,
 ) -> Int? {
   claim if (old tree).is_valid(before) { result is none }
@@ -170,7 +170,7 @@ pub fn insert_and_remove_later(
   edit tree: IntervalTree<Int, Int>,
   range: Range<Int>,
   value: Int,
-  changes: [Change],
+  changes: [Change<Int>],
   before: fn(Int, Int) -> Bool,
 ) -> Int? {
   claim if (old tree).is_valid(before) and succeeds { result == value }
@@ -194,6 +194,47 @@ pub fn insert_and_remove_later(
   }
 
   tree.remove(handle, before)
+}
+
+// Two handles are recognized as the same exactly when they came from the same insertion, whatever
+// has been changed or removed since. The endpoints are floats, since a NaN isn't equal to itself.
+// The result has each insertion's handle, and each entry's value is its insertion's position there.
+pub fn recognize_handles(
+  changes: [Change<F64>],
+  before: fn(F64, F64) -> Bool,
+) -> (IntervalTree<F64, Int>, List<Handle<F64>>) {
+  claim every i in 0..result.1.size {
+    every j in 0..result.1.size { (result.1[i] == result.1[j]) == (i == j) }
+  }
+
+  // So is the `handle()` of anything that a query can return.
+  claim if is_ordering(before) {
+    every stored in result.0.contents() {
+      0 <= stored.value < result.1.size
+        and every i in 0..result.1.size { (stored.handle() == result.1[i]) == (stored.value == i) }
+    }
+  }
+
+  var tree = IntervalTree<F64, Int>.new(), handles = List<Handle<F64>>()
+  for change in changes {
+    invariant tree.insertions() == handles.size
+    invariant every i in 0..handles.size { handles[i].serial == i }
+    invariant if is_ordering(before) {
+      tree.is_valid(before)
+        and every stored in tree.contents() { 0 <= stored.value == stored.serial }
+    }
+
+    match change {
+      :insert(range, _) =>
+        handles.push(tree.insert(range, handles.size, before) catch _ { continue })
+      :remove(handle) => _ = tree.remove(handle, before)
+      :change_upper(handle, upper) => _ = tree.change_upper(handle, upper, before) catch _ {
+        continue
+      }
+    }
+  }
+
+  (tree, handles)
 }
 
 // The `handle()` of a query's result removes that result, and leaves every other entry in place.
