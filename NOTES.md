@@ -35,3 +35,7 @@
     answers, and no other entry is touched.
 11. A change reports the old upper end, and putting that back restores all earlier answers. If the
     entry has been removed, it says so and changes nothing.
+12. `is_same_as` says that two handles from one tree are the same exactly when they came from the
+    same insertion, whatever the endpoints hold, and even after the entry is changed or removed. It
+    asks nothing of the endpoint or value types.
+13. Handles have `==` if their endpoints do, and are keys of a Map or a Set if their endpoints are.

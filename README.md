@@ -66,6 +66,26 @@ fn main() {
 
 The tree counts bookings, and doesn't say which court each one gets.
 
+## Leaving out your own entry
+A booking overlaps itself, so to list its clashes with the others, pick it out by its handle.
+
+```stet
+import local/intervaltree { IntervalTree, Range }
+
+fn earlier(a: F64, b: F64) -> Bool { a < b or (b.is_nan() and not a.is_nan()) }
+
+fn main() {
+  var room = IntervalTree<F64, Text>.new()
+  hours = Range.half_open(9.0, 10.5)
+  mine = room.insert(hours, "Choir", earlier)
+  _ = room.insert(hours, "Chess", earlier)
+
+  for clash in room.overlapping(hours, earlier) {
+    if not clash.handle().is_same_as(mine) { Console.print(clash.value) }  // Chess
+  }
+}
+```
+
 ## Calls
 | Call | What it does | Time, for n entries and k results |
 |-|-|-|
@@ -79,6 +99,7 @@ The tree counts bookings, and doesn't say which court each one gets.
 | `first_free_stretch(window, capacity, suits, before)` | Returns the first of those that `suits` accepts, or none. | The same, but m leaves out entries that start after the answer ends |
 | `entries()` | Lists all the entries. | n |
 | `size` | Counts them. | constant |
+| `handle.is_same_as(other)` | Says whether two handles from one tree came from the same insertion. | constant |
 
 - **Ranges.** Each end is `:closed(x)`, `:open(x)` or `:unbounded`. `Range.closed(a, b)`,
   `Range.open(a, b)` and `Range.half_open(a, b)` make the usual ones. Only the ends are compared, so
@@ -115,6 +136,12 @@ The tree counts bookings, and doesn't say which court each one gets.
   since it may remove or change some other entry in another. A copy of a tree accepts the handles
   from before it was made, but is another tree for any that came later. So if you undo changes by
   going back to a copy, throw away the handles that you've had since.
+- **Comparing handles.** Use `is_same_as`, which works whatever the endpoints hold, and even after
+  the entry is changed or removed. `==` compares the entry's lower endpoint too, and so do calls such
+  as a list's `has`. So it falls short if that endpoint isn't equal to itself, as when it is or holds
+  a NaN, even in a part that the ordering ignores. The handle then isn't `==` to any, even itself.
+  If the endpoints have no `==`, nor do the handles. Handles can be keys of a Map or a Set if the
+  endpoints can, as Int and Text can and floats can't.
 - **Long endpoints.** An insertion, a removal or a change copies an upper endpoint on each level of
   the tree, so one of 100 KB slows the calls on all the other entries. If yours can be that long,
   make them `Frozen<Text>` or the like, which is shared and not copied.
@@ -178,6 +205,12 @@ For all the proved types, even under a wrong ordering:
   1 + 9d times, a removal at most 10d times, and a change at most 1 + 4d times.
 - A query that's refused compares two ends at most once.
 
+Two more rules are proved just for F64 endpoints, including NaN, with Int values:
+- `is_same_as` says that two handles from `insert` are the same exactly when they came from the same
+  insertion, whatever has been changed or removed since, and even under a wrong ordering.
+- Under a strict weak order, a stored entry's `handle()` is the same as the one from its own
+  insertion, and no other's.
+
 ## What's only tested
 - That the times in the table follow from the counts above, which leave out all other work. Tests
   count the calls of `before` for eleven patterns of ranges, test/against_a_scan.stet times calls
@@ -190,11 +223,11 @@ For all the proved types, even under a wrong ordering:
 - That `suits` is offered the stretches in order and once each, and nothing if the window is refused.
 - The time of `entries()`, which test/against_a_scan.stet compares with a query for everything.
 - Plain `<` on F64 endpoints that just happen not to be NaN.
+- `is_same_as` for other endpoints, and handles as keys.
 
 The tests also compare queries with a plain list, after generated insertions, removals and changes,
-for Int, Text and float endpoints, and test/readme.sh runs the examples above. Other endpoint types
-are neither proved nor tested here. To rely on one, write a claim on your own function that calls
-the package.
+for Int, Text, float and pair endpoints, and test/readme.sh runs the examples above. To rely on
+another endpoint type, write a claim on your own function that calls the package.
 
 ## What's checked at run time
 The package has no call of `panic`, but `stet add` reports 9 guards. Three are on counters: the

@@ -12,7 +12,13 @@ pub type Entry<K: Owned, V: Owned> {
 // sorted by, so it leads to its entry in one descent. Use it only with the tree that it came from.
 pub type Handle<K: Owned> { internal lower: End<K>, internal serial: Int }
 
+// This compares the lower ends too, so a handle with a NaN there isn't equal even to itself. An
+// `equals` that ignored them would stop handles from being keys.
 Handle is Equal
+
+// Whether two handles from one tree came from the same insertion, even if that entry has since been
+// changed or removed. Unlike `==`, it works whatever the endpoints hold.
+pub fn Handle.is_same_as(self, other: Handle<K>) -> Bool { @serial == other.serial }
 
 internal fn Entry.new(take range: Range<K>, take value: V, serial: Int) -> Entry<K, V> {
   Entry { range, value, serial }

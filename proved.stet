@@ -204,14 +204,15 @@ pub fn recognize_handles(
   before: fn(F64, F64) -> Bool,
 ) -> (IntervalTree<F64, Int>, List<Handle<F64>>) {
   claim every i in 0..result.1.size {
-    every j in 0..result.1.size { (result.1[i] == result.1[j]) == (i == j) }
+    every j in 0..result.1.size { result.1[i].is_same_as(result.1[j]) == (i == j) }
   }
 
   // So is the `handle()` of anything that a query can return.
   claim if is_ordering(before) {
     every stored in result.0.contents() {
-      0 <= stored.value < result.1.size
-        and every i in 0..result.1.size { (stored.handle() == result.1[i]) == (stored.value == i) }
+      0 <= stored.value < result.1.size and every i in 0..result.1.size {
+        stored.handle().is_same_as(result.1[i]) == (stored.value == i)
+      }
     }
   }
 

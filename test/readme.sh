@@ -22,3 +22,4 @@ expect_output 1 "Choir
 Chess
 0"
 expect_output 2 "closed(13) to open(15)"
+expect_output 3 "Chess"

@@ -101,6 +101,14 @@ fn expect_same_as_a_list<K: Owned + Copy>(
     expect tree.size == rows.size
     expect tree.entries().map(found => found.value.name) == rows.map(name_of)
 
+    // Any handle so far, even a removed entry's, is the same as just its own insertion's.
+    if not handles.is_empty() {
+      id = rng.below(handles.size)
+      for other, handle in handles { expect handle.is_same_as(handles[id]) == (other == id) }
+      expect tree.entries().map(found => found.handle().is_same_as(handles[id]))
+        == rows.map(row => row.id == id)
+    }
+
     place = rng.below(places)
     covering = tree.covering(spelled(place, spellings, edit rng), before)
     expect covering.map(found => found.value.name)
@@ -142,6 +150,19 @@ test "float endpoints, with both zeros and both infinities, answer as a list doe
   ]
 
   expect_same_as_a_list(seed, spellings, (a, b) => a < b)
+}
+
+test "float endpoints, with NaN after every number, answer as a list does" (seed: u32) {
+  nan = 0.0 / 0.0
+  var spellings = List.filled_by(places - 1, place => List.filled(1, F64(place)))
+  spellings.push([nan, -nan])
+  expect_same_as_a_list(seed, spellings, (a, b) => a < b or (b.is_nan() and not a.is_nan()))
+}
+
+test "pairs, with a float that the ordering ignores, answer as a list does" (seed: u32) {
+  ignored: List<F64> = [0.0 / 0.0, 0.5]
+  spellings = List.filled_by(places, place => ignored.map(float => (Int(place), float)))
+  expect_same_as_a_list(seed, spellings, (a, b) => a.0 < b.0)
 }
 
 test "a descending ordering answers as a list does" (seed: u32) {

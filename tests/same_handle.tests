@@ -20,9 +20,9 @@ test "each result under NaN is recognized as its own insertion's, and not the ot
 
   found = tree.covering(nan, nan_last)
   expect names(found) == ["A", "B"]
-  expect found.map(result => result.handle() == a) == [true, false]
-  expect found.map(result => result.handle() == b) == [false, true]
-  expect a == copy a
+  expect found.map(result => result.handle().is_same_as(a)) == [true, false]
+  expect found.map(result => result.handle().is_same_as(b)) == [false, true]
+  expect a.is_same_as(copy a)
 }
 
 test "a booking under NaN doesn't clash with itself" {
@@ -33,7 +33,7 @@ test "a booking under NaN doesn't clash with itself" {
   _ = tree.insert(Range.closed(1.0, 2.0), "D", nan_last)
 
   found = tree.overlapping(Range.closed(nan, nan), nan_last)
-  expect names(found.filter(result => not (result.handle() == a))) == ["C", "B"]
+  expect names(found.filter(result => not result.handle().is_same_as(a))) == ["C", "B"]
 }
 
 test "a handle is still recognized after its entry is changed, and after it's removed" {
@@ -45,11 +45,11 @@ test "a handle is still recognized after its entry is changed, and after it's re
   first = tree.entries()[0]
   expect first.value == "A" and first.range.upper is :unbounded
   listed = first.handle()
-  expect listed == a
+  expect listed.is_same_as(a)
   expect tree.remove(listed, nan_last) == "A"
 
   c = tree.insert(Range.closed(nan, nan), "C", nan_last)
-  expect [a, b, c].map(other => a == other) == [true, false, false]
+  expect [a, b, c].map(other => a.is_same_as(other)) == [true, false, false]
   expect tree.remove(a, nan_last) is none
   expect names(tree.entries()) == ["B", "C"]
 }
@@ -60,7 +60,7 @@ test "a NaN that the ordering never looks at doesn't disguise a handle" {
 
   found = tree.covering((10, 0.0), by_integer)
   expect names(found) == ["A"]
-  expect found[0].handle() == a
+  expect found[0].handle().is_same_as(a)
 }
 
 test "handles with integer endpoints are keys of a map or a set, and can be compared by ==" {
@@ -76,4 +76,12 @@ test "handles with integer endpoints are keys of a map or a set, and can be comp
   expect found.map(result => owners.get(result.handle()) else "nobody") == ["A", "B"]
   expect found.map(result => result.handle() == a) == [true, false]
   expect found.map(result => result.handle() == b) == [false, true]
+}
+
+test "handles are recognized even if their endpoints have no ==" {
+  folder: Path = "notes"
+  var tree = IntervalTree<Path, Text>.new()
+  a = tree.insert(Range.closed(folder, folder), "A", (_, _) => false)
+  _ = tree.insert(Range.closed(folder, folder), "B", (_, _) => false)
+  expect tree.entries().map(result => result.handle().is_same_as(a)) == [true, false]
 }
