@@ -39,3 +39,4 @@
     same insertion, whatever the endpoints hold, and even after the entry is changed or removed. It
     asks nothing of the endpoint or value types.
 13. Handles have `==` if their endpoints do, and are keys of a Map or a Set if their endpoints are.
+14. The documentation promises no kind of endpoint or value that the package turns away.

@@ -1,7 +1,8 @@
 # intervaltree
 A Stet package that stores values under ranges that may overlap, and finds those that cover a point
-or overlap another range, and the stretches that they leave free. Endpoints can be of any type that
-you can order and copy, and values of any type that borrows nothing.
+or overlap another range, and the stretches that they leave free. You bring the endpoint and value
+types, and both have to own their data, as Text does and Str doesn't. You also have to be able to
+order and copy an endpoint, and to drop a value. "Which types are allowed" has the details.
 
 Add it to a program with `stet add DIR local/intervaltree`, where DIR is this folder.
 
@@ -85,6 +86,22 @@ fn main() {
   }
 }
 ```
+
+## Which types are allowed
+An endpoint's type has to be `Owned + Copy`. A value's has to be `Owned`, and one that may be
+dropped, since a refused insertion drops its value. So these don't compile where it says no:
+
+| A type that is or holds | Endpoint | Value | What to use instead |
+|-|-|-|-|
+| a borrow, such as `Str`, `[T]` or `read T` | no | no | Its owner, such as Text or a List. `Frozen<Text>` shares a long text. |
+| a `must finish` type, which may never be dropped | no | no | An id. Keep the thing itself outside the tree. |
+| a `check` | no | no | An id for what was checked. |
+| a `later fn` | no | no | A stored function, or a variant that says what to do. |
+| any other `unique` type | no | yes | The part that you order by. |
+| a `sealed` value that owns memory | no | yes | The part that you order by. |
+
+Neither type needs `==` or `<`. Put an array of many megabytes in a Box, or a call may run out of
+stack.
 
 ## Calls
 | Call | What it does | Time, for n entries and k results |
@@ -224,6 +241,7 @@ Two more rules are proved just for F64 endpoints, including NaN, with Int values
 - The time of `entries()`, which test/against_a_scan.stet compares with a query for everything.
 - Plain `<` on F64 endpoints that just happen not to be NaN.
 - `is_same_as` for other endpoints, and handles as keys.
+- The table of allowed types, which test/allowed_types.sh holds against the compiler.
 
 The tests also compare queries with a plain list, after generated insertions, removals and changes,
 for Int, Text, float and pair endpoints, and test/readme.sh runs the examples above. To rely on

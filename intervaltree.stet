@@ -20,7 +20,9 @@ pub type InvalidRange = ends.InvalidRange
 pub type Entry<K: Owned, V: Owned> = entry.Entry<K, V>
 pub type Handle<K: Owned> = entry.Handle<K>
 
-// Values of type V, under ranges whose endpoints are of type K.
+// Values of type V, under ranges whose endpoints are of type K. Neither may borrow, so use Text and
+// not Str. V can't be `must finish`, since a refused insertion drops its value. README.md lists all
+// the limits.
 //
 // The tree doesn't store its ordering, so pass the same `before` to every call. It has to be a
 // strict weak order, as `(a, b) => a < b` is for anything but a float that's NaN.

@@ -22,8 +22,8 @@ fn before(_a: $2, _b: $2) -> Bool { false }
 
 pub fn make_every_call(point: $2, take value: $3) -> $3? {
   var tree = IntervalTree<$2, $3>.new()
-  range = Range.closed(point, point)
-  handle = tree.insert(range, value, before)
+  range = Range.closed(copy point, copy point)
+  handle = tree.insert(copy range, value, before)
   _ = tree.entries().any(found => found.handle().is_same_as(handle))
   _ = tree.covering(point, before)
   _ = tree.overlapping(range, before)

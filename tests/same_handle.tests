@@ -78,6 +78,19 @@ test "handles with integer endpoints are keys of a map or a set, and can be comp
   expect found.map(result => result.handle() == b) == [false, true]
 }
 
+unique type Ticket { name: Text }
+
+test "under Text endpoints, a result's handle gives back a value that can't be copied" {
+  var tree = IntervalTree<Text, Ticket>.new()
+  a = tree.insert(Range.closed("a", "c"), Ticket { name: "A" }, (x, y) => x < y)
+
+  found = tree.covering("b", (x, y) => x < y)
+  expect found.map(result => result.value.name) == ["A"]
+  handle = found[0].handle()
+  expect handle.is_same_as(a)
+  expect tree.remove(handle, (x, y) => x < y)?.name == "A"
+}
+
 test "handles are recognized even if their endpoints have no ==" {
   folder: Path = "notes"
   var tree = IntervalTree<Path, Text>.new()
