@@ -1,12 +1,7 @@
 # Notes
 
 ## Open questions
-- The ticket lets a new upper end be earlier than the old one, and doesn't say what happens if that
-  leaves the range backwards or empty, as when [9, 11) is cut to an open 9. SPEC.md refuses such
-  ranges, so the change is refused, and the entry stays as it was. Should it do something else, such
-  as remove the entry?
-- If the entry has been removed and the new end is also too early, the call says that the entry is
-  gone, as the ticket asks, since there's no range left to refuse. Should the refusal come first?
+None.
 
 ## Rules that must always hold
 1. A query for entries finds every one that matches and no other, just as checking each one in turn

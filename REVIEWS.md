@@ -1,4 +1,7 @@
 # Reviews
+The questions below are all closed, by the ticket "Recognize my own entry, and say which types are
+allowed". Callers now compare handles by `is_same_as`, and README.md gives the limits on types. The
+owner settled the rest as the package stands, and README.md warns of each.
 
 ## 2027-01-06, after `change_upper` was added
 **No bug was found.** All of this ran in a separate program that added the package.
@@ -17,7 +20,7 @@
   the stretch queries. One that was made false in a scratch copy did stop the proof. So did a
   `covering` that finds nothing, though `--list-claims` calls its claims weak.
 
-### For the owner to decide
+### Questions for the owner, now closed
 README.md warns of the first three, and the ticket "Find what is free" settled them. But that was
 before `change_upper`, which gives the first two a new way to happen.
 
@@ -55,8 +58,8 @@ before `change_upper`, which gives the first two a new way to happen.
   endpoints, and a tree rebuilt from its entries' JSON all worked. A caller's own claims about u8
   endpoints with Text values were proved, as README.md suggests.
 
-### For the owner to decide
-The five questions above are still open. These are new, and README.md warns only of the first.
+### Questions for the owner, now closed
+These were new, and README.md then warned only of the first.
 
 1. **With `<=` as the ordering, a stored entry is reported as gone.** Insert Ann under [9, 11).
    `remove` and `change_upper` both return none, and she stays stored. The point 9 finds nothing, and
