@@ -154,14 +154,15 @@ stack.
   from before it was made, but is another tree for any that came later. So if you undo changes by
   going back to a copy, throw away the handles that you've had since.
 - **Comparing handles.** Use `is_same_as`, which works whatever the endpoints hold, and even after
-  the entry is changed or removed. `==` compares the entry's lower endpoint too, and so do calls such
-  as a list's `has`. So it falls short if that endpoint isn't equal to itself, as when it is or holds
-  a NaN, even in a part that the ordering ignores. The handle then isn't `==` to any, even itself.
-  If the endpoints have no `==`, nor do the handles. Handles can be keys of a Map or a Set if the
-  endpoints can, as Int and Text can and floats can't.
+  the entry is changed or removed. `==` compares the entry's lower endpoint too, and so do calls
+  such as a list's `has`. So it falls short if that endpoint isn't equal to itself, as when it is or
+  holds a NaN, even in a part that the ordering ignores. The handle then isn't `==` to any, even
+  itself. If the endpoints have no `==`, nor do the handles. Handles can be keys of a Map or a Set
+  if the endpoints can, as Int and Text can and floats can't.
 - **Saving and sending.** Trees and handles can't be saved or sent, as JSON or in any other format.
   So a service needs ids of its own to give its clients, and a Map from those to handles. To keep a
-  tree, save its entries' ranges and values, and insert them into a new one, which gives new handles.
+  tree, save its entries' ranges and values, and insert them into a new one, which gives new
+  handles.
 - **Long endpoints.** An insertion, a removal or a change copies an upper endpoint on each level of
   the tree, so one of 100 KB slows the calls on all the other entries. If yours can be that long,
   make them `Frozen<Text>` or the like, which is shared and not copied.

@@ -1,6 +1,6 @@
 #!/bin/sh
-# README.md has to say exactly which kinds of endpoint and value compile. This tries each kind of type
-# that the language has, in a program that adds the package.
+# README.md has to say exactly which kinds of endpoint and value compile. This tries each kind of
+# type that the language has, in a program that adds the package.
 set -eu
 package=$PWD
 scratch=$(mktemp -d)
