@@ -1,9 +1,8 @@
 import random
-import ./number_line { ascending, ends_below, first_step, has_a_step, includes, share_a_step }
-
-fn values<K: Owned, V: Owned + Copy>(entries: [read Entry<K, V>]) -> List<V> {
-  entries.map(found => found.value)
+import ./number_line {
+  ascending, ends_below, first_step, has_a_step, includes, nonempty_ranges_below, share_a_step,
 }
+import ./tests/helpers { Row, Ticket, everything, ignoring_case, values }
 
 test "entries are sorted by lower end, and ties by age" {
   var tree = IntervalTree<Int, Text>.new()
@@ -102,12 +101,8 @@ test "an unbounded end is beyond the least and the greatest endpoints" {
   _ = tree.insert(Range.closed(least, greatest), "every Int", ascending)
   _ = tree.insert(Range { lower: :unbounded, upper: :open(least) }, "below", ascending)
   expect values(tree.covering(each(least, greatest), ascending)) == ["every Int"]
-
-  everything = Range<Int> { lower: :unbounded, upper: :unbounded }
   expect values(tree.overlapping(everything, ascending)) == ["below", "every Int", "above"]
 }
-
-fn ignoring_case(a: Text, b: Text) -> Bool { a.lower_ascii() < b.lower_ascii() }
 
 test "endpoints that the ordering can't tell apart are at the same place" {
   var tree = IntervalTree<Text, Int>.new()
@@ -167,13 +162,11 @@ test "a result's handle removes that result, among many that tie" (seed: u32) {
   }
 }
 
-unique type Ticket { seat: Int }
-
 test "a value that can't be copied is stored, found and given back" {
   var tree = IntervalTree<F64, Ticket>.new()
-  handle = tree.insert(Range.open(0.5, 1.5), Ticket { seat: 7 }, (a, b) => a < b)
-  expect tree.covering(1.0, (a, b) => a < b).map(found => found.value.seat) == [7]
-  expect tree.remove(handle, (a, b) => a < b)?.seat == 7
+  handle = tree.insert(Range.open(0.5, 1.5), Ticket { name: "A" }, (a, b) => a < b)
+  expect tree.covering(1.0, (a, b) => a < b).map(found => found.value.name) == ["A"]
+  expect tree.remove(handle, (a, b) => a < b)?.name == "A"
 }
 
 test "a stored none is told apart from an entry that's gone" {
@@ -182,9 +175,6 @@ test "a stored none is told apart from an entry that's gone" {
   expect tree.remove(handle, ascending) is some(none)
   expect tree.remove(handle, ascending) is none
 }
-
-// The model is a list of these in the order they were inserted, which is searched from end to end.
-data Row { range: Range<Int>, value: Int }
 
 fn rows_of(entries: [read Entry<Int, Int>]) -> List<Row> {
   entries.map(found => Row { range: found.range, value: found.value })
@@ -199,20 +189,16 @@ fn expect_same_answers(tree: IntervalTree<Int, Int>, model: [Row]) {
       == rows.filter(row => includes(row.range, point))
   }
 
-  for query in ranges_below(7).filter(has_a_step) {
+  for query in nonempty_ranges_below(7) {
     expected = rows.filter(row => share_a_step(row.range, query))
     expect rows_of(tree.overlapping(query, ascending)) == expected
     expect tree.first_overlapping(query, ascending)?.value == expected.first()?.value
   }
 }
 
-fn ranges_below(count: Int) -> List<Range<Int>> {
-  ends_below(count).flat_map(lower => ends_below(count).map(upper => Range { lower, upper }))
-}
-
 test "a tree of every small range answers as a list does" {
   var tree = IntervalTree<Int, Int>.new(), model = List<Row>()
-  for value, range in ranges_below(6).filter(has_a_step) {
+  for value, range in nonempty_ranges_below(6) {
     _ = tree.insert(range, value, ascending)
     model.push(Row { range, value })
   }
@@ -274,7 +260,7 @@ test "after any insertions, removals and changes, it answers as a list does" (st
 }
 
 test "removing an entry just inserted restores all earlier answers" {
-  ranges = ranges_below(3).filter(has_a_step)
+  ranges = nonempty_ranges_below(3)
   var tree = IntervalTree<Int, Int>.new(), model = List<Row>()
   for value, range in ranges {
     _ = tree.insert(range, value, ascending)
@@ -287,7 +273,7 @@ test "removing an entry just inserted restores all earlier answers" {
 }
 
 test "every query sees a changed end, and putting the old one back restores the tree" {
-  ranges = ranges_below(3).filter(has_a_step)
+  ranges = nonempty_ranges_below(3)
   var tree = IntervalTree<Int, Int>.new(), model = List<Row>(), handles = List<Handle<Int>>()
   for value, range in ranges {
     handles.push(tree.insert(range, value, ascending))

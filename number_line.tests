@@ -43,6 +43,12 @@ pub fn ends_below(count: Int) -> List<End<Int>> {
   all
 }
 
+// Every range between those ends that a tree accepts.
+pub fn nonempty_ranges_below(count: Int) -> List<Range<Int>> {
+  ends = ends_below(count)
+  ends.flat_map(lower => ends.map(upper => Range { lower, upper })).filter(has_a_step)
+}
+
 // The runs of half steps in the window that fewer than `capacity` ranges include. All the endpoints
 // have to be from 0 up to, but not including, `places`.
 pub fn free_runs(

@@ -1,12 +1,9 @@
 // Changing when an entry ends, in worked examples.
-import intervaltree { End, Entry, IntervalTree, Range }
+import intervaltree { End, IntervalTree, Range }
 import ../number_line { ascending }
+import ./helpers { Ticket, hours, ignoring_case, values }
 
 type Tree = IntervalTree<Int, Text>
-
-fn hours(start: Int, end: Int) -> Range<Int> { Range.half_open(start, end) }
-
-fn names(entries: [read Entry<Int, Text>]) -> List<Text> { entries.map(found => found.value) }
 
 fn ranges(tree: Tree) -> List<Range<Int>> { tree.entries().map(found => found.range) }
 
@@ -16,7 +13,7 @@ test "a meeting runs over, and keeps its handle" {
   _ = tree.insert(hours(13, 14), "B", ascending)
 
   expect tree.change_upper(a, :open(12), ascending) == End.open(11)
-  expect names(tree.covering(11, ascending)) == ["A"]
+  expect values(tree.covering(11, ascending)) == ["A"]
   expect tree.covering(12, ascending).is_empty()
   expect tree.free_stretches(hours(8, 15), 1, ascending)
     == [hours(8, 9), hours(12, 13), hours(14, 15)]
@@ -29,14 +26,14 @@ test "a stay with no end gets one, and loses it again" {
   a = tree.insert(Range { lower: :closed(9), upper: :unbounded }, "A", ascending)
 
   expect tree.change_upper(a, :closed(17), ascending) is some(:unbounded)
-  expect names(tree.covering(17, ascending)) == ["A"]
+  expect values(tree.covering(17, ascending)) == ["A"]
   expect tree.first_overlapping(Range { lower: :open(17), upper: :unbounded }, ascending) is none
 
   expect tree.change_upper(a, :open(17), ascending) == End.closed(17)
   expect tree.covering(17, ascending).is_empty()
 
   expect tree.change_upper(a, :unbounded, ascending) == End.open(17)
-  expect names(tree.covering(1_000_000, ascending)) == ["A"]
+  expect values(tree.covering(1_000_000, ascending)) == ["A"]
 }
 
 test "a changed entry keeps its place among those that start with it" {
@@ -46,11 +43,11 @@ test "a changed entry keeps its place among those that start with it" {
   expect tree.change_upper(handles[0], :open(9), ascending) == End.open(7)
 
   changed: List<Range<Int>> = [hours(5, 9), Range.closed(5, 6), hours(5, 7)]
-  expect names(tree.entries()) == ["A", "B", "C"] and ranges(tree) == changed
-  expect names(tree.overlapping(Range.open(6, 7), ascending)) == ["A", "C"]
+  expect values(tree.entries()) == ["A", "B", "C"] and ranges(tree) == changed
+  expect values(tree.overlapping(Range.open(6, 7), ascending)) == ["A", "C"]
 
   expect tree.change_upper(handles[2], :open(7), ascending) == End.open(7)
-  expect names(tree.entries()) == ["A", "B", "C"] and ranges(tree) == changed
+  expect values(tree.entries()) == ["A", "B", "C"] and ranges(tree) == changed
 }
 
 test "a removed entry is reported as gone, whatever the new end" {
@@ -62,7 +59,7 @@ test "a removed entry is reported as gone, whatever the new end" {
 
   _ = tree.insert(hours(1, 3), "B", ascending)
   expect tree.change_upper(a, upper, ascending) is none
-  expect names(tree.entries()) == ["B"] and ranges(tree) == [hours(1, 3)]
+  expect values(tree.entries()) == ["B"] and ranges(tree) == [hours(1, 3)]
 }
 
 test "a change may cause a clash, and putting the old end back undoes it" {
@@ -71,11 +68,11 @@ test "a change may cause a clash, and putting the old end back undoes it" {
   _ = tree.insert(hours(11, 13), "B", ascending)
 
   previous = try tree.change_upper(a, :open(12), ascending)
-  expect names(tree.covering(11, ascending)) == ["A", "B"]
+  expect values(tree.covering(11, ascending)) == ["A", "B"]
   expect tree.free_stretches(hours(9, 13), 2, ascending) == [hours(9, 11), hours(12, 13)]
 
   expect tree.change_upper(a, previous, ascending) == End.open(12)
-  expect names(tree.covering(11, ascending)) == ["B"]
+  expect values(tree.covering(11, ascending)) == ["B"]
   expect tree.free_stretches(hours(9, 13), 2, ascending) == [hours(9, 13)]
 }
 
@@ -99,10 +96,6 @@ test "an end that would leave the range backwards or empty is refused, and chang
   expect tree.change_upper(open, :open(10), ascending) == End.open(11)
   expect ranges(tree) == [Range.closed(9, 9), Range.open(9, 10)]
 }
-
-unique type Ticket { name: Text }
-
-fn ignoring_case(a: Text, b: Text) -> Bool { a.lower_ascii() < b.lower_ascii() }
 
 test "a result's handle changes an entry whose value can't be copied" {
   var tree = IntervalTree<Text, Ticket>.new()

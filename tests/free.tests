@@ -1,15 +1,10 @@
 // The free stretches, in worked examples and against a model that counts the entries at each place.
-import intervaltree { End, IntervalTree, Range }
+import intervaltree { IntervalTree, Range }
 import random
-import ../number_line { ascending, ends_below, free_runs, has_a_step }
+import ../number_line { ascending, free_runs, nonempty_ranges_below }
+import ./helpers { between, everything, hours, ignoring_case }
 
 type Tree = IntervalTree<Int, Int>
-
-const everything = Range<Int> { lower: :unbounded, upper: :unbounded }
-
-fn between(lower: End<Int>, upper: End<Int>) -> Range<Int> { Range { lower, upper } }
-
-fn hours(start: Int, end: Int) -> Range<Int> { Range.half_open(start, end) }
 
 fn tree_of(ranges: [Range<Int>]) -> Tree {
   var tree = Tree.new()
@@ -121,8 +116,6 @@ test "a backwards or empty window is refused, whatever the entries and the capac
   expect offered.is_empty()
 }
 
-fn ignoring_case(a: Text, b: Text) -> Bool { a.lower_ascii() < b.lower_ascii() }
-
 test "nothing is free between two spellings of the same place" {
   var tree = IntervalTree<Text, Int>.new()
   _ = tree.insert(Range.half_open("a", "F"), 1, ignoring_case)
@@ -136,12 +129,6 @@ test "there's room beyond the least and the greatest endpoints" {
   (least, greatest) = (Int.min_value(), Int.max_value())
   expect tree_of([Range.closed(least, greatest)]).free_stretches(everything, 1, ascending)
     == [between(:unbounded, :open(least)), between(:open(greatest), :unbounded)]
-}
-
-// Every range whose endpoints are from 0 up to, but not including, `places`.
-fn ranges_below(places: Int) -> List<Range<Int>> {
-  ends = ends_below(places)
-  ends.flat_map(lower => ends.map(upper => between(lower, upper))).filter(has_a_step)
 }
 
 fn expect_same_as_counting(booked: [Range<Int>], window: Range<Int>, capacity: Int, places: Int) {
@@ -162,7 +149,7 @@ fn expect_same_as_counting(booked: [Range<Int>], window: Range<Int>, capacity: I
 }
 
 test "any three small ranges leave free what counting does" {
-  ranges = ranges_below(2)
+  ranges = nonempty_ranges_below(2)
   first = each(ranges)
   for second in ranges {
     for third in ranges {
@@ -178,7 +165,7 @@ test "any three small ranges leave free what counting does" {
 test "many ranges leave free what counting does" (seed: u32) {
   var rng = random.new(Int(seed))
   places = 2 + rng.below(20)
-  ranges = ranges_below(places)
+  ranges = nonempty_ranges_below(places)
 
   // Most are short, or there would seldom be more than two stretches.
   booked = List.filled_by(rng.below(40), _ => {

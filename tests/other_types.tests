@@ -3,15 +3,11 @@
 import intervaltree { End, Handle, IntervalTree, Range }
 import random
 import ../number_line { ends_below, first_step, free_runs, has_a_step, includes, share_a_step }
+import ./helpers { Row, Ticket, ignoring_case, nan, nan_last }
 
 const places = 8
 
-// It can't be copied, and it owns memory that a faulty move would lose or free twice.
-unique type Ticket { name: Text }
-
-data Row { range: Range<Int>, id: Int }
-
-fn name_of(row: Row) -> Text { "the ticket that was sold as number {row.id}" }
+fn name_of(row: Row) -> Text { "the ticket that was sold as number {row.value}" }
 
 // Each place has several spellings, which the ordering can't tell apart.
 fn spelled<K: Owned + Copy>(place: Int, spellings: [List<K>], edit rng: random.Rng) -> K {
@@ -68,7 +64,7 @@ fn expect_same_as_a_list<K: Owned + Copy>(
     range = Range { lower: ends[rng.below(ends.size)], upper: ends[rng.below(ends.size)] }
     query = spelled_range(range, spellings, edit rng)
     if step < 180 {
-      row = Row { range, id: handles.size }
+      row = Row { range, value: handles.size }
       if has_a_step(range) {
         handles.push(tree.insert(query, Ticket { name: name_of(row) }, before))
         model.push(row)
@@ -79,21 +75,21 @@ fn expect_same_as_a_list<K: Owned + Copy>(
 
     if (step >= 180 or step % 8 == 7) and not model.is_empty() {
       row = model.remove(rng.below(model.size))
-      expect tree.remove(handles[row.id], before)?.name == name_of(row)
-      expect tree.remove(handles[row.id], before) is none
-      expect tree.change_upper(handles[row.id], query.upper, before) is none
+      expect tree.remove(handles[row.value], before)?.name == name_of(row)
+      expect tree.remove(handles[row.value], before) is none
+      expect tree.change_upper(handles[row.value], query.upper, before) is none
     }
 
     if not model.is_empty() {
       pick = rng.below(model.size)
       edit row = model[pick]
       if has_a_step(Range { ..row.range, upper: range.upper }) {
-        previous = tree.change_upper(handles[row.id], query.upper, before)
+        previous = tree.change_upper(handles[row.value], query.upper, before)
         expect previous.map(upper => places_of(Range { ..query, upper }, spellings, before).upper)
           == row.range.upper
         row.range.upper = range.upper
       } else {
-        expect tree.change_upper(handles[row.id], query.upper, before) fails
+        expect tree.change_upper(handles[row.value], query.upper, before) fails
       }
     }
 
@@ -106,7 +102,7 @@ fn expect_same_as_a_list<K: Owned + Copy>(
       id = rng.below(handles.size)
       for other, handle in handles { expect handle.is_same_as(handles[id]) == (other == id) }
       expect tree.entries().map(found => found.handle().is_same_as(handles[id]))
-        == rows.map(row => row.id == id)
+        == rows.map(row => row.value == id)
     }
 
     place = rng.below(places)
@@ -134,7 +130,7 @@ test "Text endpoints, in either case, answer as a list does" (seed: u32) {
   long = "e".repeat(100)
   words: List<Text> = ["", "a", "ab", "b", "{long}a", "{long}b", "z", "é"]
   spellings = words.map(word => [word, word.upper_ascii()].map(spelling => spelling))
-  expect_same_as_a_list(seed, spellings, (a, b) => a.lower_ascii() < b.lower_ascii())
+  expect_same_as_a_list(seed, spellings, ignoring_case)
 }
 
 test "float endpoints, with both zeros and both infinities, answer as a list does" (seed: u32) {
@@ -153,14 +149,13 @@ test "float endpoints, with both zeros and both infinities, answer as a list doe
 }
 
 test "float endpoints, with NaN after every number, answer as a list does" (seed: u32) {
-  nan = 0.0 / 0.0
   var spellings = List.filled_by(places - 1, place => List.filled(1, F64(place)))
   spellings.push([nan, -nan])
-  expect_same_as_a_list(seed, spellings, (a, b) => a < b or (b.is_nan() and not a.is_nan()))
+  expect_same_as_a_list(seed, spellings, nan_last)
 }
 
 test "pairs, with a float that the ordering ignores, answer as a list does" (seed: u32) {
-  ignored: List<F64> = [0.0 / 0.0, 0.5]
+  ignored: List<F64> = [nan, 0.5]
   spellings = List.filled_by(places, place => ignored.map(float => (Int(place), float)))
   expect_same_as_a_list(seed, spellings, (a, b) => a.0 < b.0)
 }

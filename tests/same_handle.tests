@@ -1,17 +1,9 @@
 // Recognizing an entry by its handle, whatever its endpoints hold.
-import intervaltree { Entry, Handle, IntervalTree, Range }
+import intervaltree { Handle, IntervalTree, Range }
 import ../number_line { ascending }
-
-const nan = 0.0 / 0.0
-
-// The ordering that README.md offers for giving NaN a place.
-fn nan_last(a: F64, b: F64) -> Bool { a < b or (b.is_nan() and not a.is_nan()) }
+import ./helpers { Ticket, nan, nan_last, values }
 
 fn by_integer(a: (Int, F64), b: (Int, F64)) -> Bool { a.0 < b.0 }
-
-fn names<K: Owned>(entries: [read Entry<K, Text>]) -> List<Text> {
-  entries.map(found => found.value)
-}
 
 test "each result under NaN is recognized as its own insertion's, and not the other's" {
   var tree = IntervalTree<F64, Text>.new()
@@ -19,7 +11,7 @@ test "each result under NaN is recognized as its own insertion's, and not the ot
   b = tree.insert(Range.closed(nan, nan), "B", nan_last)
 
   found = tree.covering(nan, nan_last)
-  expect names(found) == ["A", "B"]
+  expect values(found) == ["A", "B"]
   expect found.map(result => result.handle().is_same_as(a)) == [true, false]
   expect found.map(result => result.handle().is_same_as(b)) == [false, true]
   expect a.is_same_as(copy a)
@@ -33,7 +25,7 @@ test "a booking under NaN doesn't clash with itself" {
   _ = tree.insert(Range.closed(1.0, 2.0), "D", nan_last)
 
   found = tree.overlapping(Range.closed(nan, nan), nan_last)
-  expect names(found.filter(result => not result.handle().is_same_as(a))) == ["C", "B"]
+  expect values(found.filter(result => not result.handle().is_same_as(a))) == ["C", "B"]
 }
 
 test "a handle is still recognized after its entry is changed, and after it's removed" {
@@ -51,7 +43,7 @@ test "a handle is still recognized after its entry is changed, and after it's re
   c = tree.insert(Range.closed(nan, nan), "C", nan_last)
   expect [a, b, c].map(other => a.is_same_as(other)) == [true, false, false]
   expect tree.remove(a, nan_last) is none
-  expect names(tree.entries()) == ["B", "C"]
+  expect values(tree.entries()) == ["B", "C"]
 }
 
 test "a NaN that the ordering never looks at doesn't disguise a handle" {
@@ -59,7 +51,7 @@ test "a NaN that the ordering never looks at doesn't disguise a handle" {
   a = tree.insert(Range.half_open((9, nan), (11, 0.5)), "A", by_integer)
 
   found = tree.covering((10, 0.0), by_integer)
-  expect names(found) == ["A"]
+  expect values(found) == ["A"]
   expect found[0].handle().is_same_as(a)
 }
 
@@ -77,8 +69,6 @@ test "handles with integer endpoints are keys of a map or a set, and can be comp
   expect found.map(result => result.handle() == a) == [true, false]
   expect found.map(result => result.handle() == b) == [false, true]
 }
-
-unique type Ticket { name: Text }
 
 test "under Text endpoints, a result's handle gives back a value that can't be copied" {
   var tree = IntervalTree<Text, Ticket>.new()

@@ -2,6 +2,7 @@
 // handle remove or change another's entry.
 import intervaltree { End, Handle, IntervalTree, Range }
 import random
+import ./helpers { nan }
 
 // Changes the end of the entry with this value, if it can, and no other's.
 fn expect_harmless_change(
@@ -62,5 +63,5 @@ test "an ordering that isn't strict does no harm" (seed: u32) {
 }
 
 test "NaN endpoints do no harm" (seed: u32) {
-  expect_no_harm(seed, [0.0, 1.0, 2.0, 3.0, 0.0 / 0.0], (a, b) => a < b)
+  expect_no_harm(seed, [0.0, 1.0, 2.0, 3.0, nan], (a, b) => a < b)
 }
