@@ -1,7 +1,8 @@
-// Changing when an entry ends, in worked examples.
-import intervaltree { End, IntervalTree, Range }
-import ../number_line { ascending }
-import ./helpers { Ticket, hours, ignoring_case, values }
+// Changing when an entry ends.
+import intervaltree { End, Handle, IntervalTree, Range }
+import ../number_line { ascending, ends_below, has_a_step, nonempty_ranges_below }
+import ./helpers { hours, ignoring_case, values }
+import ./list_model { Row, expect_same_answers }
 
 type Tree = IntervalTree<Int, Text>
 
@@ -97,20 +98,34 @@ test "an end that would leave the range backwards or empty is refused, and chang
   expect ranges(tree) == [Range.closed(9, 9), Range.open(9, 10)]
 }
 
-test "a result's handle changes an entry whose value can't be copied" {
-  var tree = IntervalTree<Text, Ticket>.new()
-  a = tree.insert(Range.half_open("b", "F"), Ticket { name: "A" }, ignoring_case)
-  handle = tree.covering("c", ignoring_case)[0].handle()
-  expect tree.change_upper(handle, :closed("k"), ignoring_case) == End<Text>.open("F")
-
-  found = tree.covering("K", ignoring_case)
-  expect found.size == 1 and found[0].value.name == "A" and found[0].handle() == a
-}
-
 test "another spelling of the same end is stored as it's given" {
   var tree = IntervalTree<Text, Int>.new()
   handle = tree.insert(Range.half_open("b", "F"), 1, ignoring_case)
   expect tree.change_upper(handle, :open("f"), ignoring_case) == End<Text>.open("F")
   expect tree.entries()[0].range == Range<Text>.half_open("b", "f")
   expect tree.change_upper(handle, :open("B"), ignoring_case) fails :empty
+}
+
+test "every query sees a changed end, and putting the old one back restores the tree" {
+  ranges = nonempty_ranges_below(3)
+  var tree = IntervalTree<Int, Int>.new(), model = List<Row>(), handles = List<Handle<Int>>()
+  for value, range in ranges {
+    handles.push(tree.insert(range, value, ascending))
+    model.push(Row { range, value })
+  }
+
+  earlier = copy tree
+  pick = each(0..ranges.size)
+  for upper in ends_below(4) {
+    model[pick].range.upper = upper
+    if has_a_step(model[pick].range) {
+      previous = try tree.change_upper(handles[pick], upper, ascending)
+      expect_same_answers(tree, model)
+      expect tree.change_upper(handles[pick], previous, ascending) == upper
+    } else {
+      expect tree.change_upper(handles[pick], upper, ascending) fails
+    }
+
+    expect tree == earlier
+  }
 }

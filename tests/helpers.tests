@@ -4,9 +4,6 @@ import intervaltree { End, Entry, Range }
 // It can't be copied, and it owns memory that a faulty move would lose or free twice.
 pub unique data Ticket { name: Text }
 
-// An entry in a model of a tree, which is a list of these in the order they were inserted.
-pub data Row { range: Range<Int>, value: Int }
-
 pub const nan = 0.0 / 0.0
 
 pub const everything = Range<Int> { lower: :unbounded, upper: :unbounded }

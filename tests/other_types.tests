@@ -3,7 +3,8 @@
 import intervaltree { End, Handle, IntervalTree, Range }
 import random
 import ../number_line { ends_below, first_step, free_runs, has_a_step, includes, share_a_step }
-import ./helpers { Row, Ticket, ignoring_case, nan, nan_last }
+import ./helpers { Ticket, ignoring_case, nan, nan_last }
+import ./list_model { Row }
 
 const places = 8
 
