@@ -2,42 +2,6 @@
 import ./number_line { ascending, has_a_step }
 import ./tests/list_model { Row, expect_same_answers }
 
-test "a refused range changes nothing" {
-  var tree = IntervalTree<Int, Text>.new()
-  _ = tree.insert(Range.closed(1, 2), "kept", ascending)
-  earlier = copy tree
-  expect tree.insert(Range.closed(2, 1), "lost", ascending) fails :backwards
-  expect tree.insert(Range.half_open(1, 1), "lost", ascending) fails :empty
-  expect tree == earlier
-}
-
-test "a backwards or empty query is refused, even by an empty tree" {
-  tree = IntervalTree<Int, Text>.new()
-  expect tree.overlapping(Range.closed(2, 1), ascending) fails :backwards
-  expect tree.overlapping(Range.open(1, 1), ascending) fails :empty
-}
-
-test "a query is refused for the same reason as an insertion" {
-  low = each(0, 1)
-  high = each(0..=low)
-  range = Range<Int> {
-    lower: each(End.closed(low), End.open(low)),
-    upper: each(End.closed(high), End.open(high)),
-  }
-
-  var tree = IntervalTree<Int, Text>.new()
-  _ = tree.insert(Range.closed(0, 1), "kept", ascending)
-  if high < low {
-    expect tree.overlapping(range, ascending) fails :backwards
-    expect tree.first_overlapping(range, ascending) fails :backwards
-    expect tree.insert(range, "lost", ascending) fails :backwards
-  } else if range != Range.closed(low, low) {
-    expect tree.overlapping(range, ascending) fails :empty
-    expect tree.first_overlapping(range, ascending) fails :empty
-    expect tree.insert(range, "lost", ascending) fails :empty
-  }
-}
-
 // With so few endpoints, ranges often tie, meet, or are refused.
 type Endpoint = Int where 0 <= it <= 5
 

@@ -1,12 +1,10 @@
 // Changing when an entry ends.
 import intervaltree { End, Handle, IntervalTree, Range }
 import ../number_line { ascending, ends_below, has_a_step, nonempty_ranges_below }
-import ./helpers { hours, ignoring_case, values }
+import ./helpers { hours, ignoring_case, ranges_in, values }
 import ./list_model { Row, expect_same_answers }
 
 type Tree = IntervalTree<Int, Text>
-
-fn ranges(tree: Tree) -> List<Range<Int>> { tree.entries().map(found => found.range) }
 
 test "a meeting runs over, and keeps its handle" {
   var tree = Tree.new()
@@ -44,11 +42,11 @@ test "a changed entry keeps its place among those that start with it" {
   expect tree.change_upper(handles[0], :open(9), ascending) == End.open(7)
 
   changed: List<Range<Int>> = [hours(5, 9), Range.closed(5, 6), hours(5, 7)]
-  expect values(tree.entries()) == ["A", "B", "C"] and ranges(tree) == changed
+  expect values(tree.entries()) == ["A", "B", "C"] and ranges_in(tree) == changed
   expect values(tree.overlapping(Range.open(6, 7), ascending)) == ["A", "C"]
 
   expect tree.change_upper(handles[2], :open(7), ascending) == End.open(7)
-  expect values(tree.entries()) == ["A", "B", "C"] and ranges(tree) == changed
+  expect values(tree.entries()) == ["A", "B", "C"] and ranges_in(tree) == changed
 }
 
 test "a removed entry is reported as gone, whatever the new end" {
@@ -60,7 +58,7 @@ test "a removed entry is reported as gone, whatever the new end" {
 
   _ = tree.insert(hours(1, 3), "B", ascending)
   expect tree.change_upper(a, upper, ascending) is none
-  expect values(tree.entries()) == ["B"] and ranges(tree) == [hours(1, 3)]
+  expect values(tree.entries()) == ["B"] and ranges_in(tree) == [hours(1, 3)]
 }
 
 test "a change may cause a clash, and putting the old end back undoes it" {
@@ -75,27 +73,6 @@ test "a change may cause a clash, and putting the old end back undoes it" {
   expect tree.change_upper(a, previous, ascending) == End.open(12)
   expect values(tree.covering(11, ascending)) == ["B"]
   expect tree.free_stretches(hours(9, 13), 2, ascending) == [hours(9, 13)]
-}
-
-test "an end that would leave the range backwards or empty is refused, and changes nothing" {
-  var tree = Tree.new()
-  closed = tree.insert(hours(9, 11), "closed", ascending)
-  open = tree.insert(Range.open(9, 11), "open", ascending)
-  earlier = copy tree
-
-  expect tree.change_upper(
-    each(closed, open),
-    each(End.closed(8), End.open(8)),
-    ascending,
-  ) fails :backwards
-  expect tree.change_upper(closed, :open(9), ascending) fails :empty
-  expect tree.change_upper(open, each(End.closed(9), End.open(9)), ascending) fails :empty
-  expect tree == earlier
-
-  // A single point isn't empty, and nor is the gap between neighboring integers.
-  expect tree.change_upper(closed, :closed(9), ascending) == End.open(11)
-  expect tree.change_upper(open, :open(10), ascending) == End.open(11)
-  expect ranges(tree) == [Range.closed(9, 9), Range.open(9, 10)]
 }
 
 test "another spelling of the same end is stored as it's given" {

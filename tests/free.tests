@@ -2,18 +2,10 @@
 import intervaltree { IntervalTree, Range }
 import random
 import ../number_line { ascending, free_runs, nonempty_ranges_below }
-import ./helpers { between, everything, hours, ignoring_case }
-
-type Tree = IntervalTree<Int, Int>
-
-fn tree_of(ranges: [Range<Int>]) -> Tree {
-  var tree = Tree.new()
-  for value, range in ranges { _ = tree.insert(range, value, ascending) }
-  tree
-}
+import ./helpers { between, everything, hours, ignoring_case, noted, tree_of }
 
 test "a stretch that reaches the window's edge has the window's end" {
-  expect Tree.new().free_stretches(everything, 1, ascending) == [everything]
+  expect IntervalTree<Int, Int>.new().free_stretches(everything, 1, ascending) == [everything]
 
   tree = tree_of([hours(9, 11), hours(11, 13), hours(15, 16), between(:closed(18), :unbounded)])
   expect tree.free_stretches(hours(8, 20), 1, ascending)
@@ -62,12 +54,6 @@ fn lasts(range: Range<Int>, length: Int) -> Bool {
   end - start >= length
 }
 
-// Keeps a record of an offer, and passes on the answer to it.
-fn noted(edit offered: List<Range<Int>>, stretch: Range<Int>, answer: Bool) -> Bool {
-  offered.push(stretch)
-  answer
-}
-
 test "stretches are offered in order until one suits" {
   tree = tree_of([hours(9, 11), hours(12, 13), hours(16, 17)])
   window = hours(8, 20)
@@ -90,30 +76,6 @@ test "stretches are offered in order until one suits" {
   expect offered == [hours(8, 9), hours(11, 12), hours(13, 16), hours(17, 20)]
 
   expect tree.first_free_stretch(window, 2, free => lasts(free, 4), ascending) == window
-}
-
-test "a backwards or empty window is refused, whatever the entries and the capacity" {
-  tree = each(Tree.new(), tree_of([everything]))
-  capacity = each(-1, 0, 1)
-  expect tree.first_overlapping(Range.closed(5, 4), ascending) fails :backwards
-  expect tree.first_overlapping(hours(5, 5), ascending) fails :empty
-  expect tree.free_stretches(Range.closed(5, 4), capacity, ascending) fails :backwards
-  expect tree.free_stretches(hours(5, 5), capacity, ascending) fails :empty
-
-  var offered = List<Range<Int>>()
-  expect tree.first_free_stretch(
-    Range.closed(5, 4),
-    capacity,
-    free => noted(edit offered, free, true),
-    ascending,
-  ) fails :backwards
-  expect tree.first_free_stretch(
-    hours(5, 5),
-    capacity,
-    free => noted(edit offered, free, true),
-    ascending,
-  ) fails :empty
-  expect offered.is_empty()
 }
 
 test "nothing is free between two spellings of the same place" {

@@ -1,5 +1,6 @@
-// What several test files share. The model of ranges is in ../number_line.tests.
-import intervaltree { End, Entry, Range }
+// What several test files share. The models are in ../number_line.tests and list_model.tests.
+import intervaltree { End, Entry, IntervalTree, Range }
+import ../number_line { ascending }
 
 // It can't be copied, and it owns memory that a faulty move would lose or free twice.
 pub unique data Ticket { name: Text }
@@ -19,4 +20,21 @@ pub fn nan_last(a: F64, b: F64) -> Bool { a < b or (b.is_nan() and not a.is_nan(
 
 pub fn values<K: Owned, V: Owned + Copy>(entries: [read Entry<K, V>]) -> List<V> {
   entries.map(found => found.value)
+}
+
+pub fn ranges_in(tree: IntervalTree<Int, Text>) -> List<Range<Int>> {
+  tree.entries().map(found => found.range)
+}
+
+// Each entry's value is its range's position.
+pub fn tree_of(ranges: [Range<Int>]) -> IntervalTree<Int, Int> {
+  var tree = IntervalTree<Int, Int>.new()
+  for value, range in ranges { _ = tree.insert(range, value, ascending) }
+  tree
+}
+
+// Keeps a record of an offer to `suits`, and passes on the answer to it.
+pub fn noted(edit offered: List<Range<Int>>, stretch: Range<Int>, answer: Bool) -> Bool {
+  offered.push(stretch)
+  answer
 }
