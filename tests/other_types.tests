@@ -36,93 +36,147 @@ fn spelled_range<K: Owned + Copy>(
   Range { lower, upper: spelled_end(range.upper, spellings, edit rng) }
 }
 
+// Undoes `spelled_end`.
+fn place_of<K: Owned + Copy>(
+  end: End<K>,
+  spellings: [List<K>],
+  before: fn(K, K) -> Bool,
+) -> End<Int> {
+  match end {
+    :closed(at) => :closed(spellings.count(place => before(place[0], at)))
+    :open(at) => :open(spellings.count(place => before(place[0], at)))
+    :unbounded => :unbounded
+  }
+}
+
 // Undoes `spelled_range`.
 fn places_of<K: Owned + Copy>(
   range: Range<K>,
   spellings: [List<K>],
   before: fn(K, K) -> Bool,
 ) -> Range<Int> {
-  ends = [range.lower, range.upper].map(end => match end {
-    :closed(at) => End<Int>.closed(spellings.count(place => before(place[0], at)))
-    :open(at) => End<Int>.open(spellings.count(place => before(place[0], at)))
-    :unbounded => End<Int>.unbounded
-  })
+  Range {
+    lower: place_of(range.lower, spellings, before),
+    upper: place_of(range.upper, spellings, before),
+  }
+}
 
-  Range { lower: ends[0], upper: ends[1] }
+// One range, as the model has it and as the tree does.
+data Drawn<K> { places: Range<Int>, spelled: Range<K> }
+
+// A tree beside its model. A row's value is its handle's position in `handles`.
+type Trial<K: Owned + Copy> {
+  spellings: List<List<K>>,
+  rng: random.Rng,
+  tree: IntervalTree<K, Ticket>,
+  model: List<Row> = [],
+  handles: List<Handle<K>> = [],
+}
+
+// Any range, even one that's refused.
+fn Trial.draw_range(edit self) -> Drawn<K> {
+  ends = ends_below(places)
+  range = Range { lower: ends[@rng.below(ends.size)], upper: ends[@rng.below(ends.size)] }
+  Drawn { places: range, spelled: spelled_range(range, @spellings, edit @rng) }
+}
+
+fn Trial.insert(edit self, range: Drawn<K>, before: fn(K, K) -> Bool) {
+  row = Row { range: range.places, value: @handles.size }
+  if has_a_step(row.range) {
+    @handles.push(@tree.insert(range.spelled, Ticket { name: name_of(row) }, before))
+    @model.push(row)
+  } else {
+    expect @tree.insert(range.spelled, Ticket { name: "refused" }, before) fails
+  }
+}
+
+// Removes an entry, and then tries its handle again.
+fn Trial.remove_one(edit self, range: Drawn<K>, before: fn(K, K) -> Bool) {
+  if @model.is_empty() { return }
+  row = @model.remove(@rng.below(@model.size))
+  handle = @handles[row.value]
+  expect @tree.remove(handle, before)?.name == name_of(row)
+  expect @tree.remove(handle, before) is none
+  expect @tree.change_upper(handle, range.spelled.upper, before) is none
+}
+
+// Gives an entry this range's upper end.
+fn Trial.change_one(edit self, range: Drawn<K>, before: fn(K, K) -> Bool) {
+  if @model.is_empty() { return }
+  pick = @rng.below(@model.size)
+  edit row = @model[pick]
+  handle = @handles[row.value]
+  if has_a_step(Range { ..row.range, upper: range.places.upper }) {
+    previous = @tree.change_upper(handle, range.spelled.upper, before)
+    expect previous.map(upper => place_of(upper, @spellings, before)) == row.range.upper
+    row.range.upper = range.places.upper
+  } else {
+    expect @tree.change_upper(handle, range.spelled.upper, before) fails
+  }
+}
+
+// The model's rows, in the order of answers.
+fn Trial.rows(self) -> List<Row> { @model.sorted_by(row => first_step(row.range.lower)) }
+
+fn Trial.expect_same_entries(self) {
+  expect @tree.size == @model.size
+  expect @tree.entries().map(found => found.value.name) == @rows().map(name_of)
+}
+
+// Any handle so far, even a removed entry's, is the same as just its own insertion's.
+fn Trial.expect_a_handle_recognized(edit self) {
+  if @handles.is_empty() { return }
+  pick = @rng.below(@handles.size)
+  for other, handle in @handles { expect handle.is_same_as(@handles[pick]) == (other == pick) }
+  expect @tree.entries().map(found => found.handle().is_same_as(@handles[pick]))
+    == @rows().map(row => row.value == pick)
+}
+
+fn Trial.expect_same_at_a_point(edit self, before: fn(K, K) -> Bool) {
+  place = @rng.below(places)
+  point = spelled(place, @spellings, edit @rng)
+  expect @tree.covering(point, before).map(found => found.value.name)
+    == @rows().filter(row => includes(row.range, place)).map(name_of)
+}
+
+fn Trial.expect_same_clashes(self, window: Drawn<K>, before: fn(K, K) -> Bool) {
+  clashes = @rows().filter(row => share_a_step(row.range, window.places)).map(name_of)
+  expect @tree.overlapping(window.spelled, before).map(found => found.value.name) == clashes
+  expect @tree.first_overlapping(window.spelled, before)?.value.name == clashes.first()
+}
+
+fn Trial.expect_same_stretches(edit self, window: Drawn<K>, before: fn(K, K) -> Bool) {
+  booked = @model.map(row => row.range)
+  capacity = @rng.below(booked.count(range => share_a_step(range, window.places)) + 2)
+  free = free_runs(booked, window.places, capacity, places)
+
+  stretches = @tree.free_stretches(window.spelled, capacity, before)
+  expect stretches.map(stretch => places_of(stretch, @spellings, before)) == free
+
+  first = @tree.first_free_stretch(window.spelled, capacity, _ => true, before)
+  expect first.map(stretch => places_of(stretch, @spellings, before)) == free.first()
 }
 
 fn expect_same_as_a_list<K: Owned + Copy>(
   seed: u32,
-  spellings: [List<K>],
+  take spellings: List<List<K>>,
   before: fn(K, K) -> Bool,
 ) {
-  ends = ends_below(places)
-  var rng = random.new(Int(seed)), tree = IntervalTree<K, Ticket>.new()
-  var model = List<Row>(), handles = List<Handle<K>>()
+  var trial = Trial<K> { spellings, rng: random.new(Int(seed)), tree: IntervalTree.new() }
 
   // It grows to about 80 entries, and then shrinks to none.
   for step in 0..300 {
-    range = Range { lower: ends[rng.below(ends.size)], upper: ends[rng.below(ends.size)] }
-    query = spelled_range(range, spellings, edit rng)
-    if step < 180 {
-      row = Row { range, value: handles.size }
-      if has_a_step(range) {
-        handles.push(tree.insert(query, Ticket { name: name_of(row) }, before))
-        model.push(row)
-      } else {
-        expect tree.insert(query, Ticket { name: "refused" }, before) fails
-      }
-    }
+    range = trial.draw_range()
+    if step < 180 { trial.insert(range, before) }
+    if step >= 180 or step % 8 == 7 { trial.remove_one(range, before) }
+    trial.change_one(range, before)
 
-    if (step >= 180 or step % 8 == 7) and not model.is_empty() {
-      row = model.remove(rng.below(model.size))
-      expect tree.remove(handles[row.value], before)?.name == name_of(row)
-      expect tree.remove(handles[row.value], before) is none
-      expect tree.change_upper(handles[row.value], query.upper, before) is none
-    }
-
-    if not model.is_empty() {
-      pick = rng.below(model.size)
-      edit row = model[pick]
-      if has_a_step(Range { ..row.range, upper: range.upper }) {
-        previous = tree.change_upper(handles[row.value], query.upper, before)
-        expect previous.map(upper => places_of(Range { ..query, upper }, spellings, before).upper)
-          == row.range.upper
-        row.range.upper = range.upper
-      } else {
-        expect tree.change_upper(handles[row.value], query.upper, before) fails
-      }
-    }
-
-    rows = model.sorted_by(row => first_step(row.range.lower))
-    expect tree.size == rows.size
-    expect tree.entries().map(found => found.value.name) == rows.map(name_of)
-
-    // Any handle so far, even a removed entry's, is the same as just its own insertion's.
-    if not handles.is_empty() {
-      id = rng.below(handles.size)
-      for other, handle in handles { expect handle.is_same_as(handles[id]) == (other == id) }
-      expect tree.entries().map(found => found.handle().is_same_as(handles[id]))
-        == rows.map(row => row.value == id)
-    }
-
-    place = rng.below(places)
-    covering = tree.covering(spelled(place, spellings, edit rng), before)
-    expect covering.map(found => found.value.name)
-      == rows.filter(row => includes(row.range, place)).map(name_of)
-    if has_a_step(range) {
-      clashes = rows.filter(row => share_a_step(row.range, range)).map(name_of)
-      expect tree.overlapping(query, before).map(found => found.value.name) == clashes
-      expect tree.first_overlapping(query, before)?.value.name == clashes.first()
-
-      capacity = rng.below(clashes.size + 2)
-      free = free_runs(rows.map(row => row.range), range, capacity, places)
-      stretches = tree.free_stretches(query, capacity, before)
-      expect stretches.map(stretch => places_of(stretch, spellings, before)) == free
-      expect tree
-          .first_free_stretch(query, capacity, _ => true, before)
-          .map(stretch => places_of(stretch, spellings, before))
-        == free.first()
+    trial.expect_same_entries()
+    trial.expect_a_handle_recognized()
+    trial.expect_same_at_a_point(before)
+    if has_a_step(range.places) {
+      trial.expect_same_clashes(range, before)
+      trial.expect_same_stretches(range, before)
     }
   }
 }
