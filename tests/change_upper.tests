@@ -83,6 +83,34 @@ test "another spelling of the same end is stored as it's given" {
   expect tree.change_upper(handle, :open("B"), ignoring_case) fails :empty
 }
 
+test "a change to a copy leaves the original as it was" {
+  var tree = Tree.new()
+  a = tree.insert(hours(9, 11), "A", ascending)
+  var other = copy tree
+
+  expect other.change_upper(a, :open(13), ascending) == End.open(11)
+  expect values(other.covering(12, ascending)) == ["A"]
+  expect tree.covering(12, ascending).is_empty()
+  expect other.free_stretches(hours(9, 14), 1, ascending) == [hours(13, 14)]
+  expect tree.free_stretches(hours(9, 14), 1, ascending) == [hours(11, 14)]
+}
+
+test "all that covers a point is cut short there, but for an entry that starts there" {
+  var tree = Tree.new()
+  _ = tree.insert(hours(9, 12), "A", ascending)
+  _ = tree.insert(hours(10, 14), "B", ascending)
+  _ = tree.insert(hours(11, 13), "C", ascending)
+
+  handles = tree.covering(11, ascending).map(found => found.handle())
+  expect handles.size == 3
+  expect tree.change_upper(handles[0], :open(11), ascending) == End.open(12)
+  expect tree.change_upper(handles[1], :open(11), ascending) == End.open(14)
+  expect tree.change_upper(handles[2], :open(11), ascending) fails :empty
+
+  expect values(tree.covering(11, ascending)) == ["C"]
+  expect tree.free_stretches(hours(9, 14), 2, ascending) == [hours(9, 10), hours(11, 14)]
+}
+
 test "every query sees a changed end, and putting the old one back restores the tree" {
   ranges = nonempty_ranges_below(3)
   var tree = IntervalTree<Int, Int>.new(), model = List<Row>(), handles = List<Handle<Int>>()

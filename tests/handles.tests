@@ -149,3 +149,31 @@ test "handles are recognized even if their endpoints have no ==" {
   _ = tree.insert(Range.closed(folder, folder), "B", (_, _) => false)
   expect tree.entries().map(result => result.handle().is_same_as(a)) == [true, false]
 }
+
+test "a handle is the same key after a change, and a later entry's is a new one" {
+  var tree = IntervalTree<Int, Text>.new()
+  a = tree.insert(Range.half_open(9, 11), "A", ascending)
+  b = tree.insert(Range.half_open(9, 11), "B", ascending)
+  var owners = Map<Handle<Int>, Text>()
+  owners[a] = "A"
+  owners[b] = "B"
+
+  _ = tree.change_upper(a, :unbounded, ascending)
+  expect tree.covering(20, ascending).map(found => owners.get(found.handle()) else "nobody")
+    == ["A"]
+
+  expect tree.remove(a, ascending) == "A"
+  _ = tree.insert(Range.half_open(9, 11), "C", ascending)
+  expect tree.covering(10, ascending).map(found => owners.get(found.handle()) else "nobody")
+    == ["B", "nobody"]
+}
+
+test "== falls short only for a NaN at the lower end, and is_same_as doesn't" {
+  var tree = IntervalTree<F64, Text>.new()
+  a = tree.insert(Range.closed(nan, nan), "A", nan_last)
+  b = tree.insert(Range.closed(1.0, nan), "B", nan_last)
+
+  expect b == copy b and a != copy a
+  expect a.is_same_as(copy a) and b.is_same_as(copy b)
+  expect tree.remove(a, nan_last) == "A"
+}

@@ -1,7 +1,7 @@
 // Which entries a query finds, and in what order.
 import intervaltree { IntervalTree, Range }
 import ../number_line { ascending, nonempty_ranges_below }
-import ./helpers { everything, ignoring_case, values }
+import ./helpers { between, everything, hours, ignoring_case, tree_of, values }
 import ./list_model { Row, expect_same_answers }
 
 test "entries are sorted by lower end, and ties by age" {
@@ -77,4 +77,25 @@ test "a tree of every small range answers as a list does" {
   }
 
   expect_same_answers(tree, model)
+}
+
+test "a tree that's rebuilt from its entries answers in the same order" {
+  var tree = IntervalTree<Int, Text>.new(), rebuilt = IntervalTree<Int, Text>.new()
+  _ = tree.insert(hours(9, 11), "A", ascending)
+  _ = tree.insert(Range.open(9, 12), "B", ascending)
+  _ = tree.insert(between(:unbounded, :closed(9)), "C", ascending)
+  _ = tree.insert(hours(9, 10), "D", ascending)
+  for found in tree.entries() { _ = rebuilt.insert(found.range, found.value, ascending) }
+
+  for either in [tree, rebuilt] {
+    expect values(either.entries()) == ["C", "A", "D", "B"]
+    expect values(either.covering(9, ascending)) == ["C", "A", "D"]
+  }
+}
+
+// Renaming either parameter would stop a caller like this one from compiling.
+test "a caller may label the range as `query` in one call, and as `window` in the other" {
+  tree = tree_of([hours(9, 11)])
+  expect values(tree.overlapping(query: hours(10, 12), ascending)) == [0]
+  expect tree.first_overlapping(window: hours(10, 12), ascending)?.value == 0
 }
