@@ -2,13 +2,7 @@
 # README.md has to say exactly which kinds of endpoint and value compile. This tries each kind of
 # type that the language has, in a program that adds the package.
 set -eu
-package=$PWD
-scratch=$(mktemp -d)
-trap 'rm -rf "$scratch"' EXIT
-
-stet new "$scratch/app" tool empty > /dev/null
-cd "$scratch/app"
-stet add "$package" local/intervaltree > /dev/null
+. test/support/scratch_program.sh
 
 # Takes some declarations, an endpoint type and a value type. Prints yes if every call compiles with
 # them, no if the package turns one away, and otherwise the compiler's complaint.

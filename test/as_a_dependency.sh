@@ -2,13 +2,7 @@
 # Adds the package to a new program and releases that, as a user would. The package's `must` line is
 # checked again there, for the user's own types and closures, so it can pass here and fail there.
 set -eu
-package=$PWD
-scratch=$(mktemp -d)
-trap 'rm -rf "$scratch"' EXIT
-
-stet new "$scratch/app" tool empty > /dev/null
-cd "$scratch/app"
-stet add "$package" local/intervaltree > added.txt
+. test/support/scratch_program.sh
 cat added.txt
 if grep 'of `panic`' added.txt; then exit 1; fi
 

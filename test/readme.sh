@@ -1,13 +1,7 @@
 #!/bin/sh
 # Runs the README's examples just as they're written there, in a program that adds the package.
 set -eu
-package=$PWD
-scratch=$(mktemp -d)
-trap 'rm -rf "$scratch"' EXIT
-
-stet new "$scratch/app" tool empty > /dev/null
-cd "$scratch/app"
-stet add "$package" local/intervaltree > /dev/null
+. test/support/scratch_program.sh
 
 # Takes an example's number, counting from 1, and what it should print.
 expect_output() {
