@@ -1,6 +1,6 @@
-// Fails if a call that finds little takes anything like as long as listing every entry. It goes by
-// the clock, so it also sees work that compares no endpoints, as at an unbounded end.
+// Fails if a call that finds little takes anything like as long as listing every entry.
 import intervaltree { End, IntervalTree, Range }
+import ./support/timing { best_of, expect_under, time }
 
 type Tree = IntervalTree<Int, Int>
 
@@ -14,9 +14,6 @@ const least_speedup = 20
 const most_listing_slowdown = 5
 
 type Shape = no_start | no_end | unbounded | far_apart
-
-data TooSlow { shape: Shape, call: Text }
-data WrongAnswer { shape: Shape, call: Text }
 
 fn ascending(a: Int, b: Int) -> Bool { a < b }
 
@@ -45,68 +42,49 @@ fn sparse_queries(shape: Shape) -> List<Range<Int>> {
   }
 }
 
-// The best of a few tries, since the machine may be doing something else during one.
-fn best_time(times: Int, work: fn() -> Bool) -> Duration? {
-  var tries = List<Duration>()
-  for _ in 0..5 {
-    began = Clock.monotonic()
-    for _ in 0..times {
-      if not work() { return none }
-    }
-
-    tries.push(Clock.monotonic() - began)
-  }
-
-  tries.min()
-}
-
 // `work` makes the call, and says whether its answer was right.
-fn expect_fast(shape: Shape, call: Str, scan: Duration, work: fn() -> Bool) {
-  taken = best_time(repeats, work) else fail WrongAnswer { shape, call }
-  Console.print("{shape}, {call}: {taken} for {repeats} calls, and {scan} for one scan")
-  if taken * least_speedup > scan * repeats { fail TooSlow { shape, call } }
+fn expect_fast<E>(call: Str, scan: Duration, work: fn() -> Bool fails E) {
+  taken = best_of(() => time(call, repeats, work))
+  expect_under(scan * repeats / least_speedup, "{repeats} of {call}", taken)
 }
 
 fn measure(shape: Shape) {
   var tree = Tree.new()
   handles =
     List.filled_by(count, n => Int(n)).map(n => tree.insert(nth_range(shape, n), n, ascending))
-  scan = best_time(1, () => tree.entries().size == count)
-    else fail WrongAnswer { shape, call: "entries" }
+  scan = best_of(() => time("{shape}, entries", 1, () => tree.entries().size == count))
 
   // The scan is the yardstick for the other calls, so it mustn't be slow itself.
-  search = best_time(1, () => {
-    everything = between(:unbounded, :unbounded)
-    (tree.overlapping(everything, ascending) catch _ { return false }).size == count
-  }) else fail WrongAnswer { shape, call: "overlapping everything" }
+  search = best_of(() => time("{shape}, overlapping everything", 1, () => {
+    tree.overlapping(between(:unbounded, :unbounded), ascending).size == count
+  }))
 
-  Console.print("{shape}, entries: {scan}, and {search} for a query that finds them all")
-  if scan > search * most_listing_slowdown { fail TooSlow { shape, call: "entries" } }
+  expect_under(search * most_listing_slowdown, "{shape}, entries", scan)
 
   for query in sparse_queries(shape) {
-    expect_fast(shape, "overlapping {query}", scan, () => {
-      (tree.overlapping(query, ascending) catch _ { return false }).size == 1
+    expect_fast("{shape}, overlapping {query}", scan, () => {
+      tree.overlapping(query, ascending).size == 1
     })
   }
 
   if shape != :unbounded {
     point = if shape == :no_start { count - 1 } else { 0 }
-    expect_fast(shape, "covering", scan, () => tree.covering(point, ascending).size == 1)
+    expect_fast("{shape}, covering", scan, () => tree.covering(point, ascending).size == 1)
   }
 
   var next = 0
-  expect_fast(shape, "insert", scan, () => {
+  expect_fast("{shape}, insert", scan, () => {
     next = (next + 7919) % count
-    _ = tree.insert(nth_range(shape, next), -1, ascending) catch _ { return false }
+    _ = tree.insert(nth_range(shape, next), -1, ascending)
     true
   })
 
-  expect_fast(shape, "change_upper", scan, () => {
+  expect_fast("{shape}, change_upper", scan, () => {
     next = (next + 7919) % count
-    (tree.change_upper(handles[next], :unbounded, ascending) catch _ { none }) is not none
+    tree.change_upper(handles[next], :unbounded, ascending) is not none
   })
 
-  expect_fast(shape, "remove", scan, () => {
+  expect_fast("{shape}, remove", scan, () => {
     next = (next + 7919) % count
     tree.remove(handles[next], ascending) == next
   })

@@ -2,13 +2,12 @@
 // an answer is wrong.
 import intervaltree { IntervalTree, Range }
 import random
+import ./support/timing { WrongAnswer }
 
 const count = 1_000_000
 
 // Each range covers this many integers.
 const length = 4
-
-data WrongAnswer { at: Int }
 
 fn ascending(a: Int, b: Int) -> Bool { a < b }
 
@@ -25,14 +24,16 @@ fn measure(order: Str, starts: [Int]) {
   for at in starts {
     found = tree.covering(at, ascending)
     first = max(0, at - length + 1)
-    if found.size != at - first + 1 or found[0].value != first { fail WrongAnswer { at } }
+    if found.size != at - first + 1 or found[0].value != first {
+      fail WrongAnswer { call: "covering {at}" }
+    }
   }
 
   report("{order} query", began)
 
   began = Clock.monotonic()
   for index, at in starts {
-    if tree.remove(handles[index], ascending) != at { fail WrongAnswer { at } }
+    if tree.remove(handles[index], ascending) != at { fail WrongAnswer { call: "remove {at}" } }
   }
 
   report("{order} remove", began)

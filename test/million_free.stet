@@ -1,31 +1,16 @@
 // Asks what's free among a million bookings, and changes when one ends. It fails if an answer is
-// wrong, or if a change or a query that should stop early is slow. It goes by the clock, so it also
-// sees work that compares no endpoints.
+// wrong, or if a change or a query that should stop early is slow.
 import intervaltree { End, IntervalTree, Range }
+import ./support/timing { expect_within }
 
 type Tree = IntervalTree<Int, Int>
 
 const count = 1_000_000
 const repeats = 10_000
 
-data TooSlow { call: Text, taken: Duration }
-data WrongAnswer { call: Text }
-
 fn ascending(a: Int, b: Int) -> Bool { a < b }
 
 fn onward(start: Int) -> Range<Int> { Range { lower: :closed(start), upper: :unbounded } }
-
-// `work` makes the call, and says whether its answer was right.
-fn expect_within<E>(limit: Duration, times: Int, call: Str, work: fn() -> Bool fails E) {
-  began = Clock.monotonic()
-  for _ in 0..times {
-    if not work() { fail WrongAnswer { call } }
-  }
-
-  taken = Clock.monotonic() - began
-  Console.print("{call}: {taken} for {times}")
-  if taken >= limit { fail TooSlow { call, taken } }
-}
 
 fn with_gaps() {
   var tree = Tree.new()
