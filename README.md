@@ -236,7 +236,7 @@ Two more rules are proved just for F64 endpoints, including NaN, with Int values
 - That the times in the table follow from the counts above, which leave out all other work. Tests
   count the calls of `before` for eleven patterns of ranges, test/against_a_scan.stet times calls
   with unbounded ends and wide queries that find little, test/long_endpoint.stet times calls beside
-  a long `Frozen<Text>`, and test/million.stet runs a million entries. test/million_free.stet times
+  a long `Frozen<Text>`, and test/million.stet runs a million entries. test/million_changes.stet times
   changes among as many.
 - The times of `free_stretches` and `first_free_stretch`, and so that the second stops early. Tests
   count the calls of `before` for the same patterns, and test/million_free.stet times both, and

@@ -1,8 +1,7 @@
 // Fails if a call that finds little takes anything like as long as listing every entry.
-import intervaltree { End, IntervalTree, Range }
+import intervaltree { End, Range }
+import ./support/bookings { Tree, ascending }
 import ./support/timing { best_of, expect_under, time }
-
-type Tree = IntervalTree<Int, Int>
 
 const count = 200_000
 const repeats = 500
@@ -14,8 +13,6 @@ const least_speedup = 20
 const most_listing_slowdown = 5
 
 type Shape = no_start | no_end | unbounded | far_apart
-
-fn ascending(a: Int, b: Int) -> Bool { a < b }
 
 fn between(lower: End<Int>, upper: End<Int>) -> Range<Int> { Range { lower, upper } }
 

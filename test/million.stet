@@ -1,7 +1,8 @@
 // Times a million insertions, queries and removals, in sorted and in shuffled order. It fails if
 // an answer is wrong.
-import intervaltree { IntervalTree, Range }
+import intervaltree { Range }
 import random
+import ./support/bookings { Tree, ascending }
 import ./support/timing { WrongAnswer }
 
 const count = 1_000_000
@@ -9,14 +10,12 @@ const count = 1_000_000
 // Each range covers this many integers.
 const length = 4
 
-fn ascending(a: Int, b: Int) -> Bool { a < b }
-
 fn report(label: Str, began: MonotonicTime) {
   Console.print("{label}: {(Clock.monotonic() - began).micros() * 1000 / count} ns each")
 }
 
 fn measure(order: Str, starts: [Int]) {
-  var tree = IntervalTree<Int, Int>.new(), began = Clock.monotonic()
+  var tree = Tree.new(), began = Clock.monotonic()
   handles = starts.map(at => tree.insert(Range.half_open(at, at + length), at, ascending))
   report("{order} insert", began)
 

@@ -1,23 +1,16 @@
-// Asks what's free among a million bookings, and changes when one ends. It fails if an answer is
-// wrong, or if a change or a query that should stop early is slow.
-import intervaltree { End, IntervalTree, Range }
+// Asks what's free among a million bookings. It fails if an answer is wrong, or if a query that
+// should stop early is slow.
+import intervaltree { Range }
+import ./support/bookings { Tree, ascending, bookings_with_gaps }
 import ./support/timing { expect_within }
-
-type Tree = IntervalTree<Int, Int>
 
 const count = 1_000_000
 const repeats = 10_000
 
-fn ascending(a: Int, b: Int) -> Bool { a < b }
-
 fn onward(start: Int) -> Range<Int> { Range { lower: :closed(start), upper: :unbounded } }
 
-fn with_gaps() {
-  var tree = Tree.new()
-  for n in 0..count {
-    _ = tree.insert(Range.half_open(10 * n, 10 * n + 9), n, ascending)
-  }
-
+fn time_queries_with_gaps() {
+  tree = bookings_with_gaps(count)
   window = onward(5_000_003)
   expect_within(1s, repeats, "both first queries, with gaps", () => {
     clash = tree.first_overlapping(window, ascending)
@@ -30,18 +23,10 @@ fn with_gaps() {
     stretches = tree.free_stretches(onward(0), 1, ascending)
     stretches.size == count and stretches.last() == onward(9_999_999)
   })
-
-  first = tree.entries()[0].handle()
-  expect_within(1s, repeats, "an end changed and put back, with a query after each", () => {
-    tree.change_upper(first, :unbounded, ascending) == End.open(9)
-      and tree.covering(9_999_999, ascending).map(found => found.value) == [0]
-      and tree.change_upper(first, :open(9), ascending) is some(:unbounded)
-      and tree.covering(9_999_999, ascending).is_empty()
-  })
 }
 
 // Every booking overlaps all the others, and none has an upper endpoint to compare.
-fn piled_up() {
+fn time_queries_piled_up() {
   var tree = Tree.new()
   for n in 0..count { _ = tree.insert(onward(n), n, ascending) }
 
@@ -60,6 +45,6 @@ fn piled_up() {
 }
 
 fn main() {
-  with_gaps()
-  piled_up()
+  time_queries_with_gaps()
+  time_queries_piled_up()
 }
