@@ -10,11 +10,7 @@ import ./ends { End, Range, beside, is_nonempty, is_ordering, leaves_a_gap, star
 import ./entry { count_at, is_in_order, with_entry }
 import ./intervaltree { Entry, Handle, IntervalTree, InvalidRange }
 
-pub type Change<K: Owned> =
-  | insert(Range<K>, Int)
-  | remove(Handle<K>)
-  | change_upper(Handle<K>, End<K>)
-
+// One call of a tree's, with its arguments. A list of these stands for anything that a user can do.
 pub type Call<K: Owned, V: Owned> =
   | insert(Range<K>, V)
   | remove(Handle<K>)
@@ -25,3 +21,29 @@ pub type Call<K: Owned, V: Owned> =
   | first_overlapping(Range<K>)
   | free_stretches(Range<K>, Int)
   | first_free_stretch(Range<K>, Int)
+
+// Makes the call, and returns the new handle if it was an insertion that wasn't refused.
+fn make_call<K: Owned + Copy, V: Owned>(
+  edit tree: IntervalTree<K, V>,
+  take call: Call<K, V>,
+  suits: fn(Range<K>) -> Bool,
+  before: fn(K, K) -> Bool,
+) -> Handle<K>? {
+  match take call {
+    :insert(range, value) => return tree.insert(range, value, before) catch _ { return none }
+    :remove(handle) => _ = tree.remove(handle, before)
+    :change_upper(handle, upper) => _ = tree.change_upper(handle, upper, before) catch _ {}
+    :entries => _ = tree.entries().map(found => found.handle())
+    :covering(point) => _ = tree.covering(point, before)
+    :overlapping(range) => _ = tree.overlapping(range, before) catch _ {}
+    :first_overlapping(window) => _ = tree.first_overlapping(window, before) catch _ {}
+    :free_stretches(window, capacity) => {
+      _ = tree.free_stretches(window, capacity, before) catch _ {}
+    }
+    :first_free_stretch(window, capacity) => {
+      _ = tree.first_free_stretch(window, capacity, suits, before) catch _ {}
+    }
+  }
+
+  none
+}

@@ -8,27 +8,21 @@ pub fn insert_and_remove_later(
   edit tree: IntervalTree<Int, Int>,
   range: Range<Int>,
   value: Int,
-  changes: [Change<Int>],
+  calls: [Call<Int, Int>],
+  suits: fn(Range<Int>) -> Bool,
   before: fn(Int, Int) -> Bool,
 ) -> Int? {
   claim if (old tree).is_valid(before) and succeeds { result == value }
 
   handle = tree.insert(range, value, before)
-  for change in changes {
+  for call in calls {
     invariant if (old tree).is_valid(before) {
       tree.is_valid(before)
         and any stored in tree.contents() { handle.names(stored, before) and stored.value == value }
     }
 
-    match change {
-      :insert(other_range, other) => _ = tree.insert(other_range, other, before) catch _ {
-        continue
-      }
-      :remove(other) => if other.serial != handle.serial { _ = tree.remove(other, before) }
-      :change_upper(other, upper) => _ = tree.change_upper(other, upper, before) catch _ {
-        continue
-      }
-    }
+    if call is :remove(other) and other.serial == handle.serial { continue }
+    _ = make_call(edit tree, call, suits, before)
   }
 
   tree.remove(handle, before)
@@ -39,26 +33,21 @@ pub fn insert_and_remove_later(
 pub fn remove_twice(
   edit tree: IntervalTree<Int, Int>,
   handle: Handle<Int>,
-  changes: [Change<Int>],
+  calls: [Call<Int, Int>],
+  suits: fn(Range<Int>) -> Bool,
   before: fn(Int, Int) -> Bool,
 ) -> Int? {
   claim if (old tree).is_valid(before) { result is none }
 
   _ = try tree.remove(handle, before)
-  for change in changes {
+  for call in calls {
     invariant if (old tree).is_valid(before) {
       tree.is_valid(before)
         and tree.has_issued(handle)
         and every stored in tree.contents() { not handle.names(stored, before) }
     }
 
-    match change {
-      :insert(range, value) => _ = tree.insert(range, value, before) catch _ { continue }
-      :remove(other) => _ = tree.remove(other, before)
-      :change_upper(other, upper) => _ = tree.change_upper(other, upper, before) catch _ {
-        continue
-      }
-    }
+    _ = make_call(edit tree, call, suits, before)
   }
 
   tree.remove(handle, before)
@@ -100,46 +89,48 @@ proof fn names_only_its_entry(
   }
 }
 
+pub data Insertion { handle: Handle<F64>, value: Int }
+
 // Two handles are recognized as the same exactly when they came from the same insertion, whatever
 // has been changed or removed since. The endpoints are floats, since a NaN isn't equal to itself.
-// The result has each insertion's handle, and each entry's value is its insertion's position there.
+// The result lists the insertions that weren't refused, in order.
 pub fn recognize_handles(
-  changes: [Change<F64>],
+  calls: [Call<F64, Int>],
+  suits: fn(Range<F64>) -> Bool,
   before: fn(F64, F64) -> Bool,
-) -> (IntervalTree<F64, Int>, List<Handle<F64>>) {
+) -> (IntervalTree<F64, Int>, List<Insertion>) {
   claim every i in 0..result.1.size {
-    every j in 0..result.1.size { result.1[i].is_same_as(result.1[j]) == (i == j) }
+    every j in 0..result.1.size {
+      result.1[i].handle.is_same_as(result.1[j].handle) == (i == j)
+    }
   }
 
-  // So is the `handle()` of anything that a query can return.
+  // The `handle()` of anything that a query can return is the same as some insertion's, and only as
+  // that of one which stored its value.
   claim if is_ordering(before) {
     every stored in result.0.contents() {
-      0 <= stored.value < result.1.size and every i in 0..result.1.size {
-        stored.handle().is_same_as(result.1[i]) == (stored.value == i)
-      }
+      (any i in 0..result.1.size { stored.handle().is_same_as(result.1[i].handle) })
+        and every i in 0..result.1.size {
+          if stored.handle().is_same_as(result.1[i].handle) { stored.value == result.1[i].value }
+        }
     }
   }
 
-  var tree = IntervalTree<F64, Int>.new(), handles = List<Handle<F64>>()
-  for change in changes {
-    invariant tree.insertions() == handles.size
-    invariant every i in 0..handles.size { handles[i].serial == i }
+  var tree = IntervalTree<F64, Int>.new(), inserted = List<Insertion>()
+  for call in calls {
+    invariant tree.insertions() == inserted.size
+    invariant every i in 0..inserted.size { inserted[i].handle.serial == i }
     invariant if is_ordering(before) {
-      tree.is_valid(before)
-        and every stored in tree.contents() { 0 <= stored.value == stored.serial }
-    }
-
-    match change {
-      :insert(range, _) =>
-        handles.push(tree.insert(range, handles.size, before) catch _ { continue })
-      :remove(handle) => _ = tree.remove(handle, before)
-      :change_upper(handle, upper) => _ = tree.change_upper(handle, upper, before) catch _ {
-        continue
+      tree.is_valid(before) and every stored in tree.contents() {
+        0 <= stored.serial < inserted.size and stored.value == inserted[stored.serial].value
       }
     }
+
+    handle = make_call(edit tree, call, suits, before) else continue
+    if call is :insert(_, value) { inserted.push(Insertion { handle, value }) }
   }
 
-  (tree, handles)
+  (tree, inserted)
 }
 
 // Removing an entry just inserted gives its value back and restores the contents. The queries'

@@ -19,23 +19,7 @@ fn make_calls<K: Owned + Copy, V: Owned>(
   for done, call in take calls {
     invariant tree.size <= tree.insertions() <= done
 
-    match take call {
-      :insert(range, value) => _ = tree.insert(range, value, before) catch _ { continue }
-      :remove(handle) => _ = tree.remove(handle, before)
-      :change_upper(handle, upper) => _ = tree.change_upper(handle, upper, before) catch _ {
-        continue
-      }
-      :entries => _ = tree.entries().map(found => found.handle())
-      :covering(point) => _ = tree.covering(point, before)
-      :overlapping(range) => _ = tree.overlapping(range, before) catch _ { continue }
-      :first_overlapping(window) => _ = tree.first_overlapping(window, before) catch _ { continue }
-      :free_stretches(window, capacity) => {
-        _ = tree.free_stretches(window, capacity, before) catch _ { continue }
-      }
-      :first_free_stretch(window, capacity) => {
-        _ = tree.first_free_stretch(window, capacity, suits, before) catch _ { continue }
-      }
-    }
+    _ = make_call(edit tree, call, suits, before)
   }
 
   tree
