@@ -7,8 +7,8 @@ import ./ends {
   reaches, starts_before, starts_earlier,
 }
 import ./entry {
-  Entry, Handle, are_nonempty, differ_only_in_upper, is_in_order, with_entry, with_upper,
-  without_serial,
+  Entry, Handle, are_nonempty, differ_only_in_upper, is_in_order, is_right_change, is_right_refusal,
+  with_entry, with_upper, without_serial,
 }
 
 // By `is_shallow`, a taller tree would have more entries than a Size can count.
@@ -135,6 +135,9 @@ fn unlink_root<K: Owned + Copy, V: Owned>(edit tree: Tree<K, V>) -> Entry<K, V>?
 // Changes the upper end of the handle's entry, and returns the old one. The order doesn't depend on
 // upper ends, so no node moves. If there's no such entry, or it refuses, the tree is left as it
 // was.
+//
+// It claims of a subtree what `IntervalTree.change_upper` does of the whole, since the proof of a
+// recursive call knows only its claims.
 internal fn change_upper<K: Owned + Copy, V: Owned>(
   edit tree: Tree<K, V>,
   handle: Handle<K>,
@@ -149,17 +152,12 @@ internal fn change_upper<K: Owned + Copy, V: Owned>(
   claim if is_ordering(before) and is_up_to_date(old tree, before) { is_up_to_date(tree, before) }
 
   spec was_in_order = is_ordering(before) and is_in_order(listed(old tree), before)
-  spec named = handle.named_in(listed(old tree), before)
-  claim if was_in_order and named.is_empty() { succeeds and result is none }
-  claim if was_in_order and not named.is_empty() {
-    named.size == 1
-      and succeeds == is_nonempty(named[0].range.lower, old upper, before)
-      and (fails :backwards) == named[0].ending_at(old upper).range.is_backwards(before)
-      and if succeeds { identical(result, some(named[0].range.upper)) }
+  claim if was_in_order and succeeds {
+    is_right_change(listed(old tree), listed(tree), handle, old upper, result, before)
   }
 
-  claim if was_in_order and succeeds {
-    identical(listed(tree), with_upper(listed(old tree), handle, old upper, before))
+  claim if was_in_order and fails reason {
+    is_right_refusal(listed(old tree), handle, old upper, reason, before)
   }
 
   edit node = tree else return none

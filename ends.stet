@@ -36,8 +36,9 @@ InvalidRange is Shown {
 }
 
 internal fn check<K>(range: Range<K>, before: fn(K, K) -> Bool) fails InvalidRange {
-  claim if is_ordering(before) { succeeds == is_nonempty(range.lower, range.upper, before) }
-  claim if is_ordering(before) { (fails :backwards) == range.is_backwards(before) }
+  claim if is_ordering(before) {
+    if range.refusal(before) is some(reason) { fails reason } else { succeeds }
+  }
 
   :closed(lower) | :open(lower) = range.lower else return
   :closed(upper) | :open(upper) = range.upper else return
@@ -118,6 +119,13 @@ pub spec fn Range.is_backwards(self, before: fn(K, K) -> Bool) -> Bool {
   :closed(low) | :open(low) = @lower else return false
   :closed(high) | :open(high) = @upper else return false
   before(high, low)
+}
+
+// Why a range is refused, or none if it isn't. Every call that takes a range, a window or an upper
+// end claims to follow this one rule.
+pub spec fn Range.refusal(self, before: fn(K, K) -> Bool) -> InvalidRange? {
+  if @is_backwards(before) { return InvalidRange.backwards }
+  if is_nonempty(@lower, @upper, before) { none } else { InvalidRange.empty }
 }
 
 pub spec fn Range.includes(self, point: K, before: fn(K, K) -> Bool) -> Bool {

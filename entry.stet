@@ -149,6 +149,40 @@ pub spec fn with_upper<K: Owned, V: Owned>(
   entries.map(entry => if handle.names(entry, before) { entry.ending_at(upper) } else { entry })
 }
 
+// What has to be true if a change of an upper end returns. Either the entry is gone and the change
+// reports none, or its new range isn't one to refuse and the change reports its old end.
+pub spec fn is_right_change<K: Owned, V: Owned>(
+  earlier: [Entry<K, V>],
+  later: [Entry<K, V>],
+  handle: Handle<K>,
+  upper: End<K>,
+  reported: End<K>?,
+  before: fn(K, K) -> Bool,
+) -> Bool {
+  named = handle.named_in(earlier, before)
+  identical(later, with_upper(earlier, handle, upper, before))
+    and if named.is_empty() {
+      reported is none
+    } else {
+      named.size == 1
+        and named[0].ending_at(upper).range.refusal(before) is none
+        and identical(reported, some(named[0].range.upper))
+    }
+}
+
+// What has to be true if a change of an upper end fails. The entry is there, and this is the reason
+// to refuse its new range.
+pub spec fn is_right_refusal<K: Owned, V: Owned>(
+  entries: [Entry<K, V>],
+  handle: Handle<K>,
+  upper: End<K>,
+  reason: InvalidRange,
+  before: fn(K, K) -> Bool,
+) -> Bool {
+  named = handle.named_in(entries, before)
+  named.size == 1 and named[0].ending_at(upper).range.refusal(before) == reason
+}
+
 // The same entries in the same order, but for the upper end of any with this serial. Unlike
 // `with_upper`, this doesn't rely on the ordering.
 pub spec fn differ_only_in_upper<K: Owned, V: Owned>(

@@ -8,9 +8,10 @@ pub module
 must only panic explicitly
 
 import ./avl
-import ./ends { are_apart, comparisons, is_nonempty, is_ordering }
+import ./ends { are_apart, comparisons, is_ordering }
 import ./entry {
-  are_nonempty, count_at, differ_only_in_upper, is_in_order, with_entry, with_upper, without_serial,
+  are_nonempty, count_at, differ_only_in_upper, is_in_order, is_right_change, is_right_refusal,
+  with_entry, without_serial,
 }
 import ./sweep { Sweep }
 
@@ -54,10 +55,9 @@ pub fn IntervalTree.insert(
 ) -> Handle<K> fails InvalidRange {
   claim comparisons() <= 1 + 9 * (old self).depth()
   claim if fails { identical(self, old self) }
+  claim if (old self).is_valid(before) { @is_valid(before) }
   claim if (old self).is_valid(before) {
-    @is_valid(before)
-      and succeeds == is_nonempty(old range.lower, old range.upper, before)
-      and (fails :backwards) == (old range).is_backwards(before)
+    if (old range).refusal(before) is some(reason) { fails reason } else { succeeds }
   }
 
   claim if succeeds { not (old self).has_issued(result) and @has_issued(result) }
@@ -139,7 +139,6 @@ pub fn IntervalTree.change_upper(
   before: fn(K, K) -> Bool,
 ) -> End<K>? fails InvalidRange {
   spec earlier = (old self).contents()
-  spec named = handle.named_in(earlier, before)
   claim comparisons() <= 1 + 4 * (old self).depth()
   claim if fails or result is none { identical(self, old self) }
 
@@ -147,16 +146,12 @@ pub fn IntervalTree.change_upper(
   claim differ_only_in_upper(earlier, @contents(), handle.serial) and @size == old @size
 
   claim if (old self).is_valid(before) { @is_valid(before) }
-  claim if (old self).is_valid(before) and named.is_empty() { succeeds and result is none }
-  claim if (old self).is_valid(before) and not named.is_empty() {
-    named.size == 1
-      and succeeds == is_nonempty(named[0].range.lower, old upper, before)
-      and (fails :backwards) == named[0].ending_at(old upper).range.is_backwards(before)
-      and if succeeds { identical(result, some(named[0].range.upper)) }
+  claim if (old self).is_valid(before) and succeeds {
+    is_right_change(earlier, @contents(), handle, old upper, result, before)
   }
 
-  claim if (old self).is_valid(before) and succeeds {
-    identical(@contents(), with_upper(earlier, handle, old upper, before))
+  claim if (old self).is_valid(before) and fails reason {
+    is_right_refusal(earlier, handle, old upper, reason, before)
   }
 
   proof avl.is_shallow(@root)
@@ -183,8 +178,7 @@ pub fn IntervalTree.overlapping(
 ) -> List<read Entry<K, V>> fails InvalidRange {
   from self
   claim if @is_valid(before) {
-    succeeds == is_nonempty(query.lower, query.upper, before)
-      and (fails :backwards) == query.is_backwards(before)
+    if query.refusal(before) is some(reason) { fails reason } else { succeeds }
   }
 
   claim if succeeds and @is_valid(before) {
@@ -212,8 +206,7 @@ pub fn IntervalTree.first_overlapping(
 ) -> read Entry<K, V>? fails InvalidRange {
   from self
   claim if @is_valid(before) {
-    succeeds == is_nonempty(window.lower, window.upper, before)
-      and (fails :backwards) == window.is_backwards(before)
+    if window.refusal(before) is some(reason) { fails reason } else { succeeds }
   }
 
   spec clashes = @contents().filter(stored => stored.range.overlaps(window, before))
@@ -261,8 +254,7 @@ pub fn IntervalTree.free_stretches(
   before: fn(K, K) -> Bool,
 ) -> List<Range<K>> fails InvalidRange {
   claim if @is_valid(before) {
-    succeeds == is_nonempty(window.lower, window.upper, before)
-      and (fails :backwards) == window.is_backwards(before)
+    if window.refusal(before) is some(reason) { fails reason } else { succeeds }
   }
 
   claim if succeeds and @is_valid(before) {
@@ -314,8 +306,7 @@ pub fn IntervalTree.first_free_stretch(
   before: fn(K, K) -> Bool,
 ) -> Range<K>? fails InvalidRange {
   claim if @is_valid(before) {
-    succeeds == is_nonempty(window.lower, window.upper, before)
-      and (fails :backwards) == window.is_backwards(before)
+    if window.refusal(before) is some(reason) { fails reason } else { succeeds }
   }
 
   spec expected = @swept(window, capacity, before).first_where(stretch => suits(stretch))

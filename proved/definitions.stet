@@ -30,7 +30,7 @@ pub proof fn a_range_with_a_point_is_nonempty(
   claim is_nonempty(range.lower, range.upper, before)
 }
 
-// This doesn't name `is_nonempty` or `is_backwards`, so it would catch a slip in those.
+// This doesn't name `refusal`, `is_nonempty` or `is_backwards`, so it would catch a slip in those.
 pub fn query_half_open(tree: IntervalTree<Int, Int>, start: Int, end: Int) {
   claim if tree.is_valid(ascending) {
     succeeds == (start < end)
@@ -76,8 +76,9 @@ pub proof fn a_gap_has_a_place(first: Range<Int>, second: Range<Int>) {
     and starts_earlier(place, second.lower, ascending)
 }
 
-// A booking whose end has moved is found at just its new hours. This doesn't name `with_upper` or
-// `ending_at`, so it would catch a slip in those.
+// A booking whose end has moved is found at just its new hours. This doesn't name
+// `is_right_change`, `is_right_refusal`, `with_upper` or `ending_at`, so it would catch a slip in
+// those.
 pub fn is_found_after_a_change(
   edit tree: IntervalTree<Int, Int>,
   start: Int,
