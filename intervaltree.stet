@@ -171,6 +171,9 @@ pub fn IntervalTree.entries(self) -> List<read Entry<K, V>> {
 }
 
 // The entries whose ranges overlap `query`, in the same order as `entries`.
+//
+// `query` is just what the other calls name `window`. Both names have to stay, since a caller may
+// label an argument with its parameter's name.
 pub fn IntervalTree.overlapping(
   self,
   query: Range<K>,
@@ -196,6 +199,7 @@ pub fn IntervalTree.overlapping(
 }
 
 // The first entry that `overlapping` would list, in logarithmic time however many it would.
+// `window` is that call's `query`.
 //
 // It refuses exactly the ranges that `insert` does, so asking it first protects a value that a
 // refused insertion would drop.
