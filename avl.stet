@@ -195,6 +195,11 @@ internal fn collect_all<K: Owned + Copy, V: Owned>(
 // A subtree that isn't skipped has an entry that ends late enough. Either that entry is a result,
 // or it starts too late, and then so does everything after it. So all but one descent lead to a
 // result.
+//
+// `Search.next` is the same search, for callers that stop early, so change the two together. This
+// one stays because it's faster, as it keeps no list of ancestors. With Int endpoints, `covering`
+// found 4 of 1,000 entries in 166 ns by this, and in 197 ns by a loop over `Search.next`. Among a
+// million entries they were within a tenth of each other.
 internal fn collect_overlapping<K: Owned + Copy, V: Owned>(
   tree: Tree<K, V>,
   query: Range<K>,

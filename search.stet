@@ -1,5 +1,7 @@
 // A search for overlapping entries that finds them one at a time, so that its caller can stop
-// early. It skips the same subtrees as `collect_overlapping`.
+// early, which the recursion in `collect_overlapping` can't pause for. The two skip the same
+// subtrees, so change them together. That one stays because listing every result with this one was
+// measured to be slower, by a fifth in a tree of 1,000 entries.
 part of avl
 
 // What's left to search is `subtree`, and then the entry and the right subtree of each of the
