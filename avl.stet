@@ -1,6 +1,6 @@
 // An AVL tree of entries, sorted by lower end and then by age. Each node records the last upper end
 // in its subtree, which lets a query skip subtrees that end too early.
-part search, proofs/avl, proofs/cost
+part search, proofs/insertion, proofs/handles, proofs/overlaps, proofs/cost
 
 import ./ends {
   End, InvalidRange, Range, comparisons, ends_before, ends_earlier, is_nonempty, is_ordering,

@@ -1,5 +1,22 @@
-// Why a query costs one descent for each result, and one more.
+// Lemmas on what calls cost: why the tree is shallow, and why a query costs one descent for each
+// result, and one more.
 part of avl
+
+// For every edit in intervaltree.stet, and `IntervalTree.is_shallow`.
+
+// Every two levels at least double the number of entries.
+internal proof fn is_shallow<K: Owned + Copy, V: Owned>(tree: Tree<K, V>) {
+  require is_balanced(tree)
+  claim depth(tree) == height(tree)
+  claim 1 << ((depth(tree) + 1) / 2) <= listed(tree).size + 1
+
+  if tree is some(node) {
+    is_shallow(node.left)
+    is_shallow(node.right)
+  }
+}
+
+// For `IntervalTree.overlapping` and `IntervalTree.covering`.
 
 // The descents that a query may make. There's one for each result, and one more to find where the
 // entries begin to start too late, if any do.
@@ -82,6 +99,21 @@ proof fn something_ends_at_last_upper<K: Owned + Copy, V: Owned>(
     something_ends_at_last_upper(node.right, lower, before)
   }
 }
+
+// What a tree's order says about its root.
+proof fn splits_in_order<K: Owned + Copy, V: Owned>(node: Node<K, V>, before: fn(K, K) -> Bool) {
+  spec left = listed(node.left)
+  spec right = listed(node.right)
+  spec all = left + [node.entry] + right
+
+  require is_in_order(all, before)
+
+  claim is_in_order(left, before), is_in_order(right, before)
+  claim every entry in left { entry.precedes(node.entry, before) }
+  claim every entry in right { node.entry.precedes(entry, before) }
+}
+
+// For `Search.next` in search.stet.
 
 // The comparisons that a search needs to get down to its next entry that ends late enough, or to
 // find that there's none. This is none if it has to climb back up first.

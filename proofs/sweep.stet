@@ -1,4 +1,5 @@
-// Lemmas for the proofs in sweep.stet.
+// Lemmas on the free stretches. The last two are for `IntervalTree.free_stretches`, and the rest
+// are for sweep.stet.
 part of sweep
 
 // Why a heap can hold upper ends.
