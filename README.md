@@ -231,11 +231,12 @@ These are the rules:
   removal takes out none but its handle's, and a change alters nothing but the upper end of its
   handle's entry. But a handle may then fail to find an entry that's still stored.
 - **The cost of edits.** Even under a wrong ordering, a tree of n entries has a depth d of at most
-  2 log2(n + 1). An insertion compares two ends at most 1 + 9d times, a removal at most 10d times, a
-  change at most 1 + 4d times, and a query that's refused at most once.
+  2 log2(n + 1). An insertion compares two ends at most 1 + 9d times, a removal at most 10d times,
+  and a change at most 1 + 4d times.
 - **The cost of queries.** With k results, `covering` and `overlapping` compare two ends at most
   2 + 4d(k + 1) times, and `first_overlapping` does at most 2 + 4d times. That counts unbounded ends
-  too, and holds however wide the query is.
+  too, and holds however wide the query is. Even under a wrong ordering, a query that's refused
+  compares two ends at most once.
 - **Lasting handles** (*Int only*). A handle finds its entry until that's removed, however many
   others come and go, and whichever ends are changed. After that, it never finds anything again. The
   `handle()` of a result of `overlapping` removes that result, and leaves all the other entries.
@@ -251,6 +252,8 @@ These are the rules:
   handles from `insert` are the same exactly when they came from the same insertion, whatever has
   been changed or removed since. Under a strict weak order, a stored entry's `handle()` is the same
   as the one from its own insertion, and no other's.
+
+[proofs/README.md](proofs/README.md) says which claims back each of these.
 
 ## What's only tested
 - The times in the table of calls are only tested, since the counts above leave out all other work.
