@@ -277,6 +277,9 @@ pub fn IntervalTree.free_stretches(
   ends.check(window, before)
   var stretches = Sweep.new(@root, window, capacity), found = List<Range<K>>()
   proof if @is_valid(before) { sweep.only_clashes_count(@contents(), window, before) }
+
+  // `stet prove` lists these invariants as "Not proved, since this program doesn't build their
+  // code", but it does prove them. See proofs/README.md.
   loop {
     decreases stretches.steps_left()
     invariant if @is_valid(before) { stretches.is_valid(before) and are_apart(found, before) }
@@ -319,6 +322,8 @@ pub fn IntervalTree.first_free_stretch(
 
   ends.check(window, before)
   var stretches = Sweep.new(@root, window, capacity)
+
+  // As in `free_stretches`, the invariant is proved, though it's listed as "Not proved".
   while stretches.next(before) is some(stretch) {
     decreases stretches.steps_left()
     invariant if @is_valid(before) {

@@ -42,3 +42,11 @@ machines get the same answer. Each is named for its function, which may have sev
 whole package also removes the files that it no longer needs, so there's nothing to weed by hand.
 Commit what it adds and removes. Nothing in them is trusted, and deleting one only means that
 `--thorough` has to search again.
+
+## Two messages that look worse than they are
+- **"Not proved, since this program doesn't build their code"** names the five invariants in the
+  stretch queries, and the two steps in `collect_overlapping`. `stet prove` goes through the
+  package's programs in turn, and not every one makes every query. Each line is proved with a
+  program that does, and making an invariant or a step false stops the proof.
+- **"weak"** is what `stet prove --list-claims` calls many of the methods' claims, as if a
+  `covering` that finds nothing would meet them. That was tried, and it stops the proof too.
